@@ -1,0 +1,1 @@
+// Reads and writes rainfall bulletins that carry their own list of field codes.

@@ -1,3 +1,3 @@
 // Reads and writes rainfall bulletins that carry their own list of field codes.
 
-import ./src/field
+import ./src/tables

@@ -2,10 +2,39 @@
 
 must not panic
 
+import ./code { Code }
+
 pub table Fault     | reason: Str {
+  // Tables
+  not_utf8          | "the text isn't UTF-8"
+  bad_row           | "the row doesn't have the cells of a table entry"
+  bad_code          | "that isn't a code that can stand here"
+  bad_element       | "the element's scale, reference or width isn't allowed"
+  defined_twice     | "the code is defined twice"
+
   // Readings
   trace_not_allowed | "only rainfall can be a trace"
   too_precise       | "the reading has more decimals than its field"
   too_small         | "the reading is below the least value of its field"
   too_large         | "the reading wouldn't fit in the widest field"
 }
+
+// A fault, and as much as is known of where it is. It owns no memory, so C needn't free it.
+pub data Problem {
+  fault: Fault,
+  code: Code? = none,
+  // The line of the tables, counted from 1.
+  line: Size? = none,
+}
+
+Problem is Shown {
+  fn text(self) -> Text {
+    var text = ""
+    if @line is some(line) { text.add("line {line}: ") }
+    if @code is some(code) { text.add("code {code.zero_pad(6)}: ") }
+    text + @fault.reason
+  }
+}
+
+// Says what's wrong and where, as in "line 7: code 013011: the code is defined twice".
+export fn Problem.message(self) -> Text { @text() }

@@ -1,0 +1,30 @@
+// Field codes. People write one as the six digits FXXYYY, and a message holds it in 16 bits: two
+// for F, six for XX and eight for YYY.
+
+must not panic
+
+// The six digits as a decimal number, so that 013011 is 13011.
+pub type Code = u32
+
+pub fn family(code: Code) -> Int { code / 100_000 }
+fn x_part(code: Code) -> Int { code / 1000 % 100 }
+fn y_part(code: Code) -> u8? { u8.of(code % 1000) }
+
+// Returns the code's 16 bits, or none if one of its parts is too large.
+pub fn to_bits(code: Code) -> u16? {
+  claim if result is some(bits) { from_bits(bits) == code }
+
+  if family(code) > 3 or x_part(code) > 63 { return none }
+  u16(family(code) * 16_384 + x_part(code) * 256 + try y_part(code))
+}
+
+pub fn from_bits(bits: u16) -> Code {
+  u32(bits / 16_384) * 100_000 + u32(bits / 256 % 64) * 1000 + u32(bits % 256)
+}
+
+// Reads a code that's written with all six of its digits.
+export fn parse_code(text: [u8]) -> Code? {
+  if text.size != 6 { return none }
+  code = try u32.of(try text.to_u64())
+  if to_bits(code) is none { none } else { code }
+}

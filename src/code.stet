@@ -6,7 +6,18 @@ must not panic
 // The six digits as a decimal number, so that 013011 is 13011.
 pub type Code = u32
 
-pub fn family(code: Code) -> Int { code / 100_000 }
+pub type Meaning = element | sequence
+
+// Returns none for a code that this format doesn't have.
+pub fn meaning(code: Code) -> Meaning? {
+  match family(code) {
+    0 => :element
+    3 => :sequence
+    else => none
+  }
+}
+
+fn family(code: Code) -> Int { code / 100_000 }
 fn x_part(code: Code) -> Int { code / 1000 % 100 }
 fn y_part(code: Code) -> u8? { u8.of(code % 1000) }
 

@@ -11,6 +11,10 @@ pub table Fault     | reason: Str {
   bad_code          | "that isn't a code that can stand here"
   bad_element       | "the element's scale, reference or width isn't allowed"
   defined_twice     | "the code is defined twice"
+  circular          | "the sequence contains itself"
+
+  // Lists of codes
+  unknown_code      | "the code isn't in the tables"
 
   // Readings
   trace_not_allowed | "only rainfall can be a trace"

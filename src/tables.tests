@@ -44,3 +44,54 @@ test "a problem says which line and code it's in" {
 
   expect false
 }
+
+test "a sequence can use entries that come after it" {
+  tables = Tables.parse("301001,sequence,A,301002 301002\n301002,sequence,B,013011\n{rain_row}")
+  expect tables.sequence(301_001) == [301_002, 301_002]
+}
+
+test "a sequence's row has to list known codes" {
+  expect fault_in("301001,sequence,A") == :bad_row
+  expect fault_in("301001,measure,A,,0,0,8") == :bad_row
+  expect fault_in("301001,sequence,A,13011") == :bad_code
+  expect fault_in("301001,sequence,A,\n301001,sequence,A,") == :defined_twice
+  expect Tables.parse("{rain_row}\n301001,sequence,A,013011 301002") fails Problem {
+    fault: :unknown_code,
+    code: 301_002,
+    line: 2,
+  }
+}
+
+test "a circular table is refused by the name of a sequence in the circle" {
+  expect Tables.parse("301001,sequence,A,301001") fails Problem {
+    fault: :circular,
+    code: 301_001,
+    ..,
+  }
+
+  expect Tables.parse(
+    "301001,sequence,A,301002\n301002,sequence,B,301003\n301003,sequence,C,301002"
+  ) fails Problem { fault: :circular, code: 301_002, .. }
+}
+
+// There are 512 ways for three sequences to contain one another.
+test "tables are refused exactly when they're circular" {
+  for links in 0..512 {
+    contains = List.filled_by(9, bit => (links >> bit) & 1 == 1)
+    var text = "", is_circular = false
+    for a in 0..3 {
+      text.add("\n30100{a},sequence,S,")
+      for b in 0..3 {
+        if not contains[3 * a + b] { continue }
+        text.add(" 30100{b}")
+        for c in 0..3 {
+          if contains[3 * b + a] or (contains[3 * b + c] and contains[3 * c + a]) {
+            is_circular = true
+          }
+        }
+      }
+    }
+
+    expect fault_in(text) == if is_circular { :circular } else { none }
+  }
+}

@@ -16,6 +16,13 @@ pub table Fault     | reason: Str {
   // Lists of codes
   unknown_code      | "the code isn't in the tables"
 
+  // Messages
+  not_a_message     | "the bytes don't begin with RAIN"
+  truncated         | "the message is cut short"
+  bad_size          | "the message's size doesn't match its contents"
+  too_many_codes    | "a message holds at most 65,535 codes"
+  too_much_data     | "a message has to be under 4 GiB"
+
   // Readings
   trace_not_allowed | "only rainfall can be a trace"
   too_precise       | "the reading has more decimals than its field"

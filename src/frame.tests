@@ -1,0 +1,44 @@
+fn sample() -> List<u8> { wrap([301_001, 13_011], [0xab]) }
+
+test "the frame, worked by hand" {
+  expect sample() == concat(["RAIN", [0, 0, 0, 19], [0, 2], [0xc1, 1, 13, 11], [0xab], "7777"])
+
+  message = sample()
+  frame = unwrap(message)
+  expect frame.codes == [301_001, 13_011] and frame.data == [0xab]
+}
+
+test "a message's size is found when another follows it" {
+  two = sample() + sample()
+  expect message_size(two) == 19
+  expect unwrap(two) fails Problem { fault: :bad_size, .. }
+}
+
+test "a message that's cut short anywhere is refused" {
+  message = sample()
+  for size in 0..message.size {
+    expect message_size(message[..size]) fails Problem { fault: :truncated, .. }
+  }
+}
+
+fn fault_with_byte(at: Int, byte: u8) -> problem.Fault? {
+  var message = sample()
+  message[at] = byte
+  _ = unwrap(message) catch refusal { return refusal.fault }
+  none
+}
+
+test fault_with_byte {
+  0, 'B'  => :not_a_message
+  7, 0    => :bad_size
+  7, 18   => :bad_size
+  7, 20   => :truncated
+  9, 3    => :bad_size
+  18, '8' => :bad_size
+}
+
+test "only codes that the frame can hold are written" {
+  expect wrap([64_000], []) fails Problem { fault: :bad_code, .. }
+  expect wrap(List.filled(65_535, u32(13_011)), []).size == 14 + 2 * 65_535
+  expect wrap(List.filled(65_536, u32(13_011)), []) fails Problem { fault: :too_many_codes, .. }
+}

@@ -1,4 +1,3 @@
 // Reads and writes rainfall bulletins that carry their own list of field codes.
 
-import ./src/frame
-import ./src/tables
+import ./src/decoder

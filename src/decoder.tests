@@ -1,0 +1,58 @@
+import ./samples { amount, message, rain, sample_tables, sample_text, station, temperature }
+
+fn values_in(codes: [Code], binary: Str, work_limit: Int = 1000) -> List<Value> {
+  tables = sample_tables()
+  decode(tables, message(codes, binary), work_limit).observations.map(each => each.value)
+}
+
+test "nested sequences expand into labeled observations" {
+  tables = sample_tables()
+  bulletin = decode(tables, message([301_001], "000101 1010001101 01111110"), 1000)
+  expect bulletin.codes == [301_001]
+  expect bulletin.observations == [
+    Observation { code: station, name: "Station", unit: "", value: amount(105, 0) },
+    Observation { code: temperature, name: "Temperature", unit: "°C", value: amount(253, 1) },
+    Observation { code: rain, name: "Rainfall", unit: "mm", value: amount(125, 1) },
+  ]
+}
+
+test "missing rainfall, a trace and zero are read as three values" {
+  expect values_in([rain, rain, rain], "11111111 00000000 00000001")
+    == [:missing, :trace, amount(0, 1)]
+}
+
+test "a message can be empty" { expect values_in([], "", work_limit: 0) == [] }
+
+test "the data has to end where the fields do" {
+  expect values_in([station, rain], "000101 00") fails Problem {
+    fault: :data_ends_early,
+    code: 13_011,
+    ..,
+  }
+
+  expect values_in([station], "000101 01") fails Problem { fault: :data_left_over, .. }
+  expect values_in([rain], "00000001 00000000") fails Problem { fault: :data_left_over, .. }
+}
+
+test "a code that isn't in the tables is refused" {
+  expect values_in([each(13_012, 301_003, 263_000)], "") fails Problem { fault: :unknown_code, .. }
+}
+
+test "each field and sequence takes one step" {
+  data = "000101 1010001101 01111110"
+  expect values_in([301_001], data, work_limit: 5).size == 3
+  expect values_in([301_001], data, work_limit: each(4, 0, Int.min_value())) fails Problem {
+    fault: :work_limit_reached,
+    ..,
+  }
+}
+
+test "sequences that double 100 times without reading data stop at the work limit" {
+  var text = "302100,sequence,Empty,"
+  for n in 302_000..302_100 { text.add("\n{n},sequence,Twice,{n + 1} {n + 1}") }
+  tables = Tables.parse(text)
+  expect decode(tables, message([302_000], ""), 10_000) fails Problem {
+    fault: :work_limit_reached,
+    ..,
+  }
+}

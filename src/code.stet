@@ -6,12 +6,17 @@ must not panic
 // The six digits as a decimal number, so that 013011 is 13011.
 pub type Code = u32
 
-pub type Meaning = element | sequence
+// A repeat covers the next `span` codes. If `times` is 0, the count is in the data, and the code of
+// its field comes before those.
+pub data Repeat { span: Size, times: u8 }
+
+pub type Meaning = element | repeat(Repeat) | sequence
 
 // Returns none for a code that this format doesn't have.
 pub fn meaning(code: Code) -> Meaning? {
   match family(code) {
     0 => :element
+    1 => :repeat(Repeat { span: x_part(code), times: try y_part(code) })
     3 => :sequence
     else => none
   }

@@ -4,14 +4,23 @@ must only panic explicitly
 
 import cursor/bits
 import ./code { Code }
-import ./expansion { Expansion }
+import ./expansion { Expansion, Slot }
 import ./frame
 import ./problem { Problem }
 import ./tables { Tables }
 import ./value { Value }
 
 // One field of a message. Its name and unit point into the tables.
-pub data Observation { code: Code, name: Str, unit: Str, value: Value }
+pub data Observation {
+  code: Code,
+  name: Str,
+  unit: Str,
+  value: Value,
+  // How many repeats the field is in. A repeat's count is outside that repeat.
+  depth: Int = 0,
+  // Which time around the innermost of those repeats this is, from 0.
+  repetition: Int = 0,
+}
 
 // A message's own codes, and the fields that they expand to, in order.
 pub data Bulletin { codes: List<Code>, observations: List<Observation> }
@@ -40,15 +49,21 @@ fn read_fields(tables: Tables, codes: [Code], data: [u8], work_limit: Int) -> Li
 
   var expansion = Expansion.new(tables, codes, work_limit)
   var reader = bits.reader(data), observations = List<Observation>()
-  while expansion.next() is some(slot) {
-    code = slot.code
-    stored = reader.unsigned(slot.field.width) catch _ {
-      fail Problem { fault: :data_ends_early, code }
-    }
+  var value = Value.missing
+  while expansion.next(value, reader.remaining()) is some(slot) {
+    Slot { code, field, depth, repetition } = slot
+    stored = reader.unsigned(field.width) catch _ { fail Problem { fault: :data_ends_early, code } }
 
-    value = slot.field.value_of(stored)
+    value = field.value_of(stored)
     element = tables.element(code) else fail Problem { fault: :unknown_code, code }
-    observations.push(Observation { code, name: element.name, unit: element.unit, value })
+    observations.push(Observation {
+      code,
+      name: element.name,
+      unit: element.unit,
+      value,
+      depth,
+      repetition,
+    })
   }
 
   // Data that's left over usually means that the writer had other tables.

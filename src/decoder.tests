@@ -1,4 +1,6 @@
-import ./samples { amount, message, rain, sample_tables, sample_text, station, temperature }
+import ./samples {
+  amount, count, long_count, message, rain, sample_tables, sample_text, station, temperature,
+}
 
 fn values_in(codes: [Code], binary: Str, work_limit: Int = 1000) -> List<Value> {
   tables = sample_tables()
@@ -35,7 +37,7 @@ test "the data has to end where the fields do" {
 }
 
 test "a code that isn't in the tables is refused" {
-  expect values_in([each(13_012, 301_003, 263_000)], "") fails Problem { fault: :unknown_code, .. }
+  expect values_in([each(13_012, 301_009, 263_000)], "") fails Problem { fault: :unknown_code, .. }
 }
 
 test "each field and sequence takes one step" {
@@ -55,4 +57,58 @@ test "sequences that double 100 times without reading data stop at the work limi
     fault: :work_limit_reached,
     ..,
   }
+}
+
+test "a group is repeated as often as its code or its count says" {
+  expect values_in([101_002, rain], "00000010 00000011") == [amount(1, 1), amount(2, 1)]
+  expect values_in([101_000, count, rain], "0001 00000000") == [amount(1, 0), :trace]
+  expect values_in([101_000, count, rain, station], "0000 000001") == [amount(0, 0), amount(101, 0)]
+}
+
+test "an observation says where it is among nested repeats" {
+  tables = sample_tables()
+  data = "0010  000001 0010 00000001 00000001  000010 0001 00000001  00000001"
+  bulletin = decode(tables, message([102_000, count, station, 301_003, rain], data), 1000)
+  expect bulletin.observations.map(each => (each.code, each.depth, each.repetition)) == [
+    (count, 0, 0),
+    (station, 1, 0),
+    (count, 1, 0),
+    (rain, 2, 0),
+    (rain, 2, 1),
+    (station, 1, 1),
+    (count, 1, 1),
+    (rain, 2, 0),
+    (rain, 0, 0),
+  ]
+}
+
+test "a count beyond the remaining data is refused" {
+  huge = "1".repeat(55) + "0"
+  expect values_in([101_000, long_count, rain], huge + "00000001", Int.max_value()) fails Problem {
+    fault: :repeat_beyond_data,
+    code: 101_000,
+    ..,
+  }
+
+  expect values_in([101_255, rain], "00000001") fails Problem { fault: :repeat_beyond_data, .. }
+
+  // Here there are more bits than repetitions, but too few for the fields.
+  expect values_in([101_000, count, rain], "0010 00000001") fails Problem {
+    fault: :data_ends_early,
+    ..,
+  }
+}
+
+test "a count beyond the work limit is refused" {
+  data = "0011 00000001 00000001 00000001"
+  expect values_in([101_000, count, rain], data, work_limit: 5).size == 4
+  expect values_in([101_000, count, rain], data, work_limit: 4) fails Problem {
+    fault: :repeat_beyond_work_limit,
+    code: 101_000,
+    ..,
+  }
+}
+
+test "a missing count is refused" {
+  expect values_in([101_000, count, rain], "1111") fails Problem { fault: :bad_count, .. }
 }

@@ -4,47 +4,71 @@
 
 must only panic explicitly
 
-import ./code { Code, meaning }
+import ./code { Code, Repeat, meaning }
 import ./field { Field }
 import ./problem { Problem }
 import ./tables { Tables }
+import ./value { Value }
 
-// One field of a message.
-pub data Slot { code: Code, field: Field }
+// One field of a message. `depth` is how many repeats it's in, and `repetition` is which time
+// around the innermost of them it is, from 0.
+pub data Slot { code: Code, field: Field, depth: Int, repetition: Int }
 
-// A list of codes that's being followed.
-type Level { rest: [Code] }
+// A list of codes that's being followed. A sequence has the depth and repetition of what it's in,
+// and is followed once.
+type Level {
+  codes: [Code],
+  at: Size = 0,
+  depth: Int = 0,
+  repetition: Int = 0,
+  last_repetition: Int = 0,
+} where at <= codes.size
+
+// A repeat's code, and the codes that it repeats.
+type Repeated { code: Code, group: [Code] }
 
 pub type Expansion {
   tables: read Tables,
   current: Level,
   outer: List<Level> = [],
+  // The repeat whose count is the field that was returned last.
+  awaiting_count: Repeated? = none,
   // Each code takes a step whenever it's followed, even one that reads no data.
   pub readonly steps_left: Int,
 }
+  claim @current.depth <= @outer.size
+  claim every i, level in @outer { level.depth <= i }
 
 pub fn Expansion.new(tables: Tables, codes: [Code], work_limit: Int) -> Expansion fails Problem {
   claim if succeeds { result.steps_left == work_limit }
 
   tables.check(codes)
-  Expansion { tables, current: Level { rest: codes }, steps_left: work_limit }
+  Expansion { tables, current: Level { codes }, steps_left: work_limit }
 }
 
-// Returns the next field, or none after the last.
-pub fn Expansion.next(edit self) -> Slot? fails Problem {
+// Returns the next field, or none after the last. `previous` is the value of the field before,
+// which may be a repeat's count, and `room` is the most fields that the remaining data could hold.
+pub fn Expansion.next(edit self, previous: Value, room: Int) -> Slot? fails Problem {
   claim if succeeds and result is not none { 0 <= @steps_left < old @steps_left }
   claim terminates
+
+  if @awaiting_count.take() is some(repeated) {
+    :amount(count) = previous else fail Problem { fault: :bad_count, code: repeated.code }
+    @repeat(repeated, count.units, room)
+  }
 
   while @next_code() is some(code) {
     invariant @steps_left <= old @steps_left
     decreases max(@steps_left, 0)
 
-    if @steps_left <= 0 { fail Problem { fault: :work_limit_reached, code } }
-    @steps_left -= 1
-
+    @take_step(code)
     match meaning(code) else fail unknown(code) {
       :element => return @slot(code)
-      :sequence => @enter(Level { rest: @tables.sequence(code) else fail unknown(code) })
+      :sequence => @enter_sequence(code)
+      :repeat(repeat) => if @begin_repeat(code, repeat, room) is some(count_code) {
+        @take_step(count_code)
+        return @slot(count_code)
+      }
     }
   }
 
@@ -52,17 +76,73 @@ pub fn Expansion.next(edit self) -> Slot? fails Problem {
 }
 
 fn Expansion.next_code(edit self) -> Code? {
-  while @current.rest.is_empty() { @current = try @outer.pop() }
-  code = @current.rest[0]
-  @current.rest = @current.rest[1..]
-  code
+  while @current.at >= @current.codes.size {
+    decreases (@outer.size, max(@current.last_repetition - @current.repetition, 0))
+
+    if @current.repetition < @current.last_repetition {
+      @current.at = 0
+      @current.repetition += 1
+    } else {
+      @current = try @outer.pop()
+    }
+  }
+
+  @current.at += 1
+  @current.codes[@current.at - 1]
 }
 
-fn Expansion.enter(edit self, take level: Level) { @outer.push(replace(edit @current, level)) }
+fn Expansion.take_step(edit self, code: Code) fails Problem {
+  if @steps_left <= 0 { fail Problem { fault: :work_limit_reached, code } }
+  @steps_left -= 1
+}
 
 fn Expansion.slot(self, code: Code) -> Slot fails Problem {
   element = @tables.element(code) else fail unknown(code)
-  Slot { code, field: element.field }
+  Slot { code, field: element.field, depth: @current.depth, repetition: @current.repetition }
+}
+
+fn Expansion.enter(edit self, take level: Level) {
+  proved require level.depth <= @current.depth + 1
+
+  @outer.push(replace(edit @current, level))
+}
+
+fn Expansion.enter_sequence(edit self, code: Code) fails Problem {
+  codes = @tables.sequence(code) else fail unknown(code)
+  @enter(Level { codes, depth: @current.depth, repetition: @current.repetition })
+}
+
+// Returns the code of the repeat's count, if that has to be read first.
+fn Expansion.begin_repeat(edit self, code: Code, repeat: Repeat, room: Int) -> Code? fails Problem {
+  group = @tables.group(repeat, @current.codes[@current.at..]) catch fault {
+    fail Problem { fault, code }
+  }
+
+  @current.at = @current.codes.size - group.rest.size
+
+  repeated = Repeated { code, group: group.codes }
+  if group.count_code is none {
+    @repeat(repeated, repeat.times, room)
+  } else {
+    @awaiting_count = repeated
+  }
+
+  group.count_code
+}
+
+// Every repetition takes at least one field and one step, so a count that can't be met is refused
+// before any of its work is done.
+fn Expansion.repeat(edit self, repeated: Repeated, count: Int, room: Int) fails Problem {
+  from repeated
+
+  claim fails == (count > room or count > old @steps_left)
+
+  code = repeated.code
+  if count > room { fail Problem { fault: :repeat_beyond_data, code } }
+  if count > @steps_left { fail Problem { fault: :repeat_beyond_work_limit, code } }
+  if count > 0 {
+    @enter(Level { codes: repeated.group, depth: @current.depth + 1, last_repetition: count - 1 })
+  }
 }
 
 fn unknown(code: Code) -> Problem { Problem { fault: :unknown_code, code } }

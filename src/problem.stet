@@ -4,33 +4,39 @@ must not panic
 
 import ./code { Code }
 
-pub table Fault      | reason: Str {
+pub table Fault            | reason: Str {
   // Tables
-  not_utf8           | "the text isn't UTF-8"
-  bad_row            | "the row doesn't have the cells of a table entry"
-  bad_code           | "that isn't a code that can stand here"
-  bad_element        | "the element's scale, reference or width isn't allowed"
-  defined_twice      | "the code is defined twice"
-  circular           | "the sequence contains itself"
+  not_utf8                 | "the text isn't UTF-8"
+  bad_row                  | "the row doesn't have the cells of a table entry"
+  bad_code                 | "that isn't a code that can stand here"
+  bad_element              | "the element's scale, reference or width isn't allowed"
+  defined_twice            | "the code is defined twice"
+  circular                 | "the sequence contains itself"
 
   // Lists of codes
-  unknown_code       | "the code isn't in the tables"
-  work_limit_reached | "the work limit was reached"
+  unknown_code             | "the code isn't in the tables"
+  group_cut_short          | "the repeat covers more codes than follow it in its list or group"
+  group_without_fields     | "the repeat covers no field"
+  count_code_expected      | "the repeat isn't followed by the code of a count"
+  bad_count                | "the repeat's count is missing"
+  repeat_beyond_data       | "the repeat's count is beyond the remaining data"
+  repeat_beyond_work_limit | "the repeat's count is beyond the work limit"
+  work_limit_reached       | "the work limit was reached"
 
   // Messages
-  not_a_message      | "the bytes don't begin with RAIN"
-  truncated          | "the message is cut short"
-  bad_size           | "the message's size doesn't match its contents"
-  too_many_codes     | "a message holds at most 65,535 codes"
-  too_much_data      | "a message has to be under 4 GiB"
-  data_ends_early    | "the data ends before the fields do"
-  data_left_over     | "there's more data after the last field"
+  not_a_message            | "the bytes don't begin with RAIN"
+  truncated                | "the message is cut short"
+  bad_size                 | "the message's size doesn't match its contents"
+  too_many_codes           | "a message holds at most 65,535 codes"
+  too_much_data            | "a message has to be under 4 GiB"
+  data_ends_early          | "the data ends before the fields do"
+  data_left_over           | "there's more data after the last field"
 
   // Readings
-  trace_not_allowed  | "only rainfall can be a trace"
-  too_precise        | "the reading has more decimals than its field"
-  too_small          | "the reading is below the least value of its field"
-  too_large          | "the reading wouldn't fit in the widest field"
+  trace_not_allowed        | "only rainfall can be a trace"
+  too_precise              | "the reading has more decimals than its field"
+  too_small                | "the reading is below the least value of its field"
+  too_large                | "the reading wouldn't fit in the widest field"
 }
 
 // A fault, and as much as is known of where it is. It owns no memory, so C needn't free it.

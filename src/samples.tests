@@ -8,13 +8,19 @@ import ./value { Amount, Value }
 pub const station: Code = 1001
 pub const temperature: Code = 12_101
 pub const rain: Code = 13_011
+pub const count: Code = 31_001
+pub const long_count: Code = 31_002
 
 pub const sample_text = """
   001001,identifier,Station,,0,100,6
   012101,measure,Temperature,°C,1,-400,10
   013011,rainfall,Rainfall,mm,1,0,8
+  031001,count,Count,,0,0,4
+  031002,count,Long count,,0,0,56
   301001,sequence,Station and weather,001001 301002
   301002,sequence,Weather,012101 013011
+  301003,sequence,Daily rain,101000 031001 013011
+  301004,sequence,Nothing,
   """
 
 pub fn sample_tables() -> Tables { Tables.parse(sample_text) }

@@ -9,7 +9,7 @@ must only panic explicitly
 
 import csv
 import graph
-import ./code { Code, meaning, parse_code }
+import ./code { Code, Repeat, meaning, parse_code }
 import ./field { Field, Kind, Scale, Width }
 import ./problem { Fault, Problem }
 
@@ -17,8 +17,16 @@ pub data Element { name: Text, unit: Text, field: Field }
 
 type Sequence { codes: List<Code>, line: Size }
 
+// The codes that follow a repeat: its count's if that's in the data, those it repeats, and the
+// rest.
+pub data Group { count_code: Code?, codes: [Code], rest: [Code] }
+
 // Tables that have been checked. Nothing changes them, so several threads can share them.
-pub type Tables { elements: Map<Code, Element>, sequences: Map<Code, Sequence> }
+pub type Tables {
+  elements: Map<Code, Element>,
+  sequences: Map<Code, Sequence>,
+  sequences_with_fields: Set<Code> = Set(),
+}
 
 // Reads tables from the contents of a file. They keep no reference to it.
 export fn Tables.parse(contents: [u8]) -> Tables fails Problem {
@@ -38,20 +46,58 @@ pub fn Tables.element(self, code: Code) -> read Element? { @elements.get(code) }
 
 pub fn Tables.sequence(self, code: Code) -> [Code]? { (try @sequences.get(code)).codes }
 
-// Refuses a list that has a code which these tables can't expand.
+// Finds a repeat's group at the start of the codes that follow it.
+pub fn Tables.group(self, repeat: Repeat, following: [Code]) -> Group fails Fault {
+  from following
+
+  start = if repeat.times == 0 { 1 } else { 0 }
+  codes = following.slice(start, start + repeat.span) else fail :group_cut_short
+  rest = following[start + repeat.span..]
+  if start == 0 { return Group { count_code: none, codes, rest } }
+
+  if @element(following[0])?.field.kind != :count { fail :count_code_expected }
+  Group { count_code: following[0], codes, rest }
+}
+
+// Refuses a list that these tables can't expand, even if the fault is in a group that would be
+// repeated no times.
 pub fn Tables.check(self, codes: [Code]) fails Problem {
   for code in codes {
-    if not @defines(code) { fail Problem { fault: :unknown_code, code } }
+    if meaning(code) is none | some(:element | :sequence) and not @defines(code) {
+      fail Problem { fault: :unknown_code, code }
+    }
   }
+
+  @check_groups(codes)
+}
+
+fn Tables.check_groups(self, codes: [Code]) fails Problem {
+  // For each group that's open, how many codes come after it.
+  var open = List<Size>()
+  for at, code in codes {
+    while open.last() == codes.size - at { _ = open.pop() }
+    some(:repeat(repeat)) = meaning(code) else continue
+    group = @group(repeat, codes[at + 1..]) catch fault { fail Problem { fault, code } }
+    if group.rest.size < (open.last() else 0) { fail Problem { fault: :group_cut_short, code } }
+
+    // Each repetition then takes data, so a count can be judged by the data that's left.
+    if not @has_field(group.codes) { fail Problem { fault: :group_without_fields, code } }
+    open.push(group.rest.size)
+  }
+}
+
+fn Tables.has_field(self, codes: [Code]) -> Bool {
+  codes.any(code => @elements.has(code) or @sequences_with_fields.has(code))
 }
 
 fn Tables.defines(self, code: Code) -> Bool { @elements.has(code) or @sequences.has(code) }
 
 // Every sequence is checked now, even one that no message will use.
-fn Tables.check_sequences(self) fails Problem {
+fn Tables.check_sequences(edit self) fails Problem {
   for code in @innermost_first() {
     sequence = @sequences.get(code) else panic("only sequences were sorted")
     @check(sequence.codes) catch problem { fail Problem { ..problem, line: sequence.line } }
+    if @has_field(sequence.codes) { @sequences_with_fields.add(code) }
   }
 }
 

@@ -1,3 +1,5 @@
+import ./samples
+
 const rain_row = "013011,rainfall,Precipitation,mm,1,0,14"
 
 test "a table can have comments, quotes, spaces and Windows line endings" {
@@ -94,4 +96,31 @@ test "tables are refused exactly when they're circular" {
 
     expect fault_in(text) == if is_circular { :circular } else { none }
   }
+}
+
+fn fault_in_codes(codes: [Code]) -> Fault? {
+  samples.sample_tables().check(codes) catch problem { return problem.fault }
+  none
+}
+
+test fault_in_codes {
+  [103_002, 101_000, 31_001, 13_011, 101_002, 301_001] => none
+  [102_002, 13_011]                  => :group_cut_short
+  [101_000, 31_001]                  => :group_cut_short
+  [102_002, 13_011, 101_002, 13_011] => :group_cut_short
+  [102_002, 101_000, 31_001, 13_011] => :group_cut_short
+  [101_000, 1001, 13_011]            => :count_code_expected
+  [100_002]                          => :group_without_fields
+  [101_000, 31_001, 301_004]         => :group_without_fields
+  [101_000, 31_001, 13_012]          => :unknown_code
+}
+
+test "a circle is refused even inside a group that might never be repeated" {
+  expect fault_in("031001,count,N,,0,0,8\n301001,sequence,A,101000 031001 301001") == :circular
+}
+
+test "a group's field can be deep in sequences that are defined later" {
+  text = "301001,sequence,A,101002 301002\n301002,sequence,B,301003\n301003,sequence,C,"
+  expect fault_in("{text}013011\n{rain_row}") is none
+  expect fault_in(text) == :group_without_fields
 }

@@ -3,6 +3,8 @@
 
 must not panic
 
+import ./precision { Change }
+
 // The six digits as a decimal number, so that 013011 is 13011.
 pub type Code = u32
 
@@ -10,16 +12,24 @@ pub type Code = u32
 // its field comes before those.
 pub data Repeat { span: Size, times: u8 }
 
-pub type Meaning = element | repeat(Repeat) | sequence
+pub type Meaning = element | repeat(Repeat) | change(Change) | sequence
 
 // Returns none for a code that this format doesn't have.
 pub fn meaning(code: Code) -> Meaning? {
   match family(code) {
     0 => :element
     1 => :repeat(Repeat { span: x_part(code), times: try y_part(code) })
+    2 => instruction(x_part(code), try y_part(code))
     3 => :sequence
     else => none
   }
+}
+
+table instruction(x: Int, y: u8) -> Meaning? {
+  1 | _ => :change(:width(y))
+  2 | _ => :change(:scale(y))
+  7 | _ => :change(:decimals(y))
+  _ | _ => none
 }
 
 fn family(code: Code) -> Int { code / 100_000 }

@@ -112,3 +112,40 @@ test "a count beyond the work limit is refused" {
 test "a missing count is refused" {
   expect values_in([101_000, count, rain], "1111") fails Problem { fault: :bad_count, .. }
 }
+
+test "a change of width lasts until it's replaced or canceled" {
+  codes = [201_130, rain, rain, 201_124, rain, 201_000, rain]
+  expect values_in(codes, "0011111111 1111111111 1111 00000000")
+    == [amount(254, 1), :missing, :missing, :trace]
+}
+
+test "a change of scale leaves the width and the reference alone" {
+  expect values_in([202_129, rain, temperature, 202_000, rain], "00000101 0000000001 00000101")
+    == [amount(4, 2), amount(-399, 2), amount(4, 1)]
+}
+
+test "more decimals keep a field's range, and its trace and zero" {
+  expect values_in([207_001, temperature, rain, rain], "00000000000001 000000000000 000000000001")
+    == [amount(-3999, 2), :trace, amount(0, 2)]
+  expect values_in([301_005, rain], "000000000101 00000101") == [amount(4, 2), amount(4, 1)]
+}
+
+test "changes of different kinds add up" {
+  expect values_in([207_002, 201_118, 202_127, rain], "00011") == [amount(2, 2)]
+}
+
+test "identifiers and counts aren't changed" {
+  expect values_in([201_129, 202_129, station, 301_003], "000001 0001 000000010")
+    == [amount(101, 0), amount(1, 0), amount(1, 2)]
+}
+
+test "a change in a group reaches the next repetition, unless the group is skipped" {
+  expect values_in([102_002, rain, 201_124], "00000010 0010") == [amount(1, 1), amount(1, 1)]
+  expect values_in([102_000, count, rain, 201_124, rain], "0000 00000010")
+    == [amount(0, 0), amount(1, 1)]
+}
+
+test "a change that leaves no usable field is refused" {
+  change: Code = each(201_120, 201_177, 202_146, 202_108, 207_015, 207_255)
+  expect values_in([change, rain], "") fails Problem { fault: :bad_change, code: 13_011, .. }
+}

@@ -6,6 +6,7 @@ must only panic explicitly
 
 import ./code { Code, Repeat, meaning }
 import ./field { Field }
+import ./precision { Changes }
 import ./problem { Problem }
 import ./tables { Tables }
 import ./value { Value }
@@ -31,6 +32,7 @@ pub type Expansion {
   tables: read Tables,
   current: Level,
   outer: List<Level> = [],
+  changes: Changes = Changes {},
   // The repeat whose count is the field that was returned last.
   awaiting_count: Repeated? = none,
   // Each code takes a step whenever it's followed, even one that reads no data.
@@ -65,6 +67,7 @@ pub fn Expansion.next(edit self, previous: Value, room: Int) -> Slot? fails Prob
     match meaning(code) else fail unknown(code) {
       :element => return @slot(code)
       :sequence => @enter_sequence(code)
+      :change(change) => @changes.set(change)
       :repeat(repeat) => if @begin_repeat(code, repeat, room) is some(count_code) {
         @take_step(count_code)
         return @slot(count_code)
@@ -98,7 +101,8 @@ fn Expansion.take_step(edit self, code: Code) fails Problem {
 
 fn Expansion.slot(self, code: Code) -> Slot fails Problem {
   element = @tables.element(code) else fail unknown(code)
-  Slot { code, field: element.field, depth: @current.depth, repetition: @current.repetition }
+  field = @changes.apply(element.field) else fail Problem { fault: :bad_change, code }
+  Slot { code, field, depth: @current.depth, repetition: @current.repetition }
 }
 
 fn Expansion.enter(edit self, take level: Level) {

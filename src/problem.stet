@@ -18,6 +18,7 @@ pub table Fault            | reason: Str {
   group_cut_short          | "the repeat covers more codes than follow it in its list or group"
   group_without_fields     | "the repeat covers no field"
   count_code_expected      | "the repeat isn't followed by the code of a count"
+  bad_change               | "the changes in force put the field's width, scale or reference out of range"
   bad_count                | "the repeat's count is missing"
   repeat_beyond_data       | "the repeat's count is beyond the remaining data"
   repeat_beyond_work_limit | "the repeat's count is beyond the work limit"

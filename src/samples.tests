@@ -21,6 +21,7 @@ pub const sample_text = """
   301002,sequence,Weather,012101 013011
   301003,sequence,Daily rain,101000 031001 013011
   301004,sequence,Nothing,
+  301005,sequence,Fine rain,207001 013011 207000
   """
 
 pub fn sample_tables() -> Tables { Tables.parse(sample_text) }

@@ -1,3 +1,4 @@
 // Reads and writes rainfall bulletins that carry their own list of field codes.
 
 import ./src/decoder
+import ./src/encoder

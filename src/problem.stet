@@ -34,6 +34,9 @@ pub table Fault            | reason: Str {
   data_left_over           | "there's more data after the last field"
 
   // Readings
+  wrong_code               | "the reading's code isn't that of the next field"
+  too_few_readings         | "the readings end before the fields do"
+  too_many_readings        | "there are more readings than fields"
   trace_not_allowed        | "only rainfall can be a trace"
   too_precise              | "the reading has more decimals than its field"
   too_small                | "the reading is below the least value of its field"
@@ -46,12 +49,15 @@ pub data Problem {
   code: Code? = none,
   // The line of the tables, counted from 1.
   line: Size? = none,
+  // The index of the reading that was being written.
+  reading: Size? = none,
 }
 
 Problem is Shown {
   fn text(self) -> Text {
     var text = ""
     if @line is some(line) { text.add("line {line}: ") }
+    if @reading is some(index) { text.add("readings[{index}]: ") }
     if @code is some(code) { text.add("code {code.zero_pad(6)}: ") }
     text + @fault.reason
   }

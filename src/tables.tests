@@ -61,6 +61,7 @@ test "a sequence's row has to list known codes" {
     fault: :unknown_code,
     code: 301_002,
     line: 2,
+    ..,
   }
 }
 

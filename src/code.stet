@@ -3,6 +3,7 @@
 
 must not panic
 
+import ./field { Width }
 import ./precision { Change }
 
 // The six digits as a decimal number, so that 013011 is 13011.
@@ -12,7 +13,7 @@ pub type Code = u32
 // its field comes before those.
 pub data Repeat { span: Size, times: u8 }
 
-pub type Meaning = element | repeat(Repeat) | change(Change) | sequence
+pub type Meaning = element | repeat(Repeat) | change(Change) | widen(u8) | sequence
 
 // Returns none for a code that this format doesn't have.
 pub fn meaning(code: Code) -> Meaning? {
@@ -26,10 +27,17 @@ pub fn meaning(code: Code) -> Meaning? {
 }
 
 table instruction(x: Int, y: u8) -> Meaning? {
-  1 | _ => :change(:width(y))
-  2 | _ => :change(:scale(y))
-  7 | _ => :change(:decimals(y))
-  _ | _ => none
+  1  | _ => :change(:width(y))
+  2  | _ => :change(:scale(y))
+  7  | _ => :change(:decimals(y))
+  10 | _ => :widen(y)
+  _  | _ => none
+}
+
+pub fn widening_code(width: Width) -> Code {
+  claim meaning(result) is some(:widen(bits)) and bits == width
+
+  210_000 + u32(width)
 }
 
 fn family(code: Code) -> Int { code / 100_000 }

@@ -149,3 +149,15 @@ test "a change that leaves no usable field is refused" {
   change: Code = each(201_120, 201_177, 202_146, 202_108, 207_015, 207_255)
   expect values_in([change, rain], "") fails Problem { fault: :bad_change, code: 13_011, .. }
 }
+
+test "a widened element has a wider missing marker, and the widest widening counts" {
+  expect values_in([210_009, rain, 210_004, rain, rain, rain], "011111111 111111111")
+    == [amount(254, 1), :missing]
+}
+
+test "a widening has to come first, with a width and an element" {
+  expect values_in([rain, 210_009, rain], "") fails Problem { fault: :bad_widening, .. }
+  expect values_in([210_009], "") fails Problem { fault: :bad_widening, .. }
+  expect values_in([each(210_000, 210_057), rain], "") fails Problem { fault: :bad_widening, .. }
+  expect values_in([210_009, 301_001], "") fails Problem { fault: :unknown_code, .. }
+}

@@ -5,11 +5,12 @@ must only panic explicitly
 import cursor/bits
 import ./code { Code }
 import ./expansion { Expansion, Slot }
-import ./field { Field, Stored, all_ones, width_needed }
+import ./field { Field, Stored, Width, all_ones, is_same, width_needed }
 import ./frame
 import ./problem { Fault, Problem }
 import ./tables { Tables }
 import ./value { Value }
+import ./widening { Widenings }
 
 // A value to write. Its code has to be that of the next field, so that a reading that's left out
 // can't shift the others into the wrong fields.
@@ -19,13 +20,55 @@ pub data Reading { code: Code, value: Value }
 // including each count that a repeat takes from the data. An amount can be at any scale, as long as
 // its field can hold it exactly.
 //
+// If a reading is too large for its field, or would be all ones, that element is widened, and the
+// message's codes then begin with the instruction for that.
+//
 // It takes as many steps of the work limit as decoding the message will.
 export fn encode(tables: Tables, codes: [Code], readings: [Reading], work_limit: Int) -> List<u8>
     fails Problem {
   claim never panics
   claim terminates
 
-  frame.wrap(codes, pack(place(tables, codes, readings, work_limit)))
+  layout = lay_out(tables, codes, readings, work_limit)
+  frame.wrap(layout.widenings.codes() + codes, pack(layout.cells))
+}
+
+data Layout { widenings: Widenings, cells: List<Cell> }
+
+// Works out the field and the bits of each reading.
+fn lay_out(tables: Tables, codes: [Code], readings: [Reading], work_limit: Int) -> Layout
+    fails Problem {
+  claim if succeeds { result.cells.size == readings.size }
+  claim if succeeds {
+    every i, cell in result.cells { cell.reads_back_as(readings[i]) }
+  }
+
+  var cells = place(tables, codes, readings, work_limit)
+  widenings = widenings_for(cells)
+  spec placed = cells
+  for at in 0..cells.size {
+    invariant cells.size == placed.size
+    invariant every i in 0..at { cells[i].reads_back_as(readings[i]) }
+    invariant every i in at..cells.size { cells[i] == placed[i] }
+
+    cells[at].field = widenings.apply(cells[at].code, cells[at].field)
+  }
+
+  Layout { widenings, cells }
+}
+
+// Returns the widenings that make every cell's field wide enough.
+fn widenings_for(cells: [Cell]) -> Widenings {
+  claim every cell in cells {
+    cell.width_needed() <= max(cell.field.width, result.least_width(cell.code))
+  }
+
+  var widenings = Widenings()
+  for cell in cells {
+    if cell.width_needed() > cell.field.width { widenings.raise(cell.code, cell.width_needed()) }
+  }
+
+  widenings
 }
 
 // A reading in its field. `stored` is none if the reading is missing.
@@ -33,12 +76,32 @@ data Cell { code: Code, field: Field, stored: Stored? }
 
 fn Cell.bits(self) -> Int { @stored else all_ones(@field.width) }
 
+fn Cell.width_needed(self) -> Width { width_needed(@stored else return 1) }
+
 // Returns the reading at its field's scale.
 fn Cell.value(self) -> Value { @field.real_value_of(@stored else return :missing) }
 
-// Matches each reading with its field.
+spec fn Cell.holds(self, reading: Reading) -> Bool {
+  @code == reading.code and is_same(reading.value, @value())
+}
+
+// The bits fit the field, they're all ones only for a missing reading, and a reader of that field
+// gets the reading back.
+spec fn Cell.reads_back_as(self, reading: Reading) -> Bool {
+  @code == reading.code
+    and 0 <= @bits() < 1 << @field.width
+    and (@bits() + 1 == 1 << @field.width) == (reading.value is :missing)
+    and is_same(reading.value, @field.value_of(@bits()))
+}
+
+// Matches each reading with its field, which may not be wide enough yet.
 fn place(tables: Tables, codes: [Code], readings: [Reading], work_limit: Int) -> List<Cell>
     fails Problem {
+  claim if succeeds { result.size == readings.size }
+  claim if succeeds {
+    every i, cell in result { cell.holds(readings[i]) }
+  }
+
   var expansion = Expansion.new(tables, codes, work_limit)
   var cells = List<Cell>(), previous = Value.missing
   for index, reading in readings {
@@ -60,10 +123,10 @@ fn place(tables: Tables, codes: [Code], readings: [Reading], work_limit: Int) ->
 }
 
 fn fill(slot: Slot, reading: Reading) -> Cell fails Fault {
+  claim if succeeds { result.holds(reading) }
+
   if reading.code != slot.code { fail :wrong_code }
-  stored = slot.field.stored_for(reading.value)
-  if stored is some(number) and width_needed(number) > slot.field.width { fail :too_large }
-  Cell { code: slot.code, field: slot.field, stored }
+  Cell { code: slot.code, field: slot.field, stored: slot.field.stored_for(reading.value) }
 }
 
 fn pack(cells: [Cell]) -> List<u8> {

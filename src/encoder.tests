@@ -58,6 +58,46 @@ test "a count can be given at another scale" {
   expect written([301_003], [(count, amount(10, 1)), dry]) == message([301_003], "0001 00000001")
 }
 
-test "a reading that would be all ones is refused" {
-  expect written([rain], [(rain, amount(254, 1))]) fails Problem { fault: :too_large, .. }
+test "a reading that would be all ones widens its field" {
+  expect written([rain], [(rain, amount(253, 1))]) == message([rain], "11111110")
+  expect written([rain], [(rain, amount(254, 1))]) == message([210_009, rain, rain], "011111111")
+}
+
+test "an element is widened wherever it is, for its largest reading, and no other is" {
+  readings = [
+    (count, amount(4, 0)),
+    (rain, Value.missing),
+    (rain, amount(1500, 1)),
+    (rain, amount(300, 1)),
+    (rain, Value.trace),
+    (station, amount(101, 0)),
+  ]
+
+  expect written([301_003, station], readings) == message(
+    [210_011, rain, 301_003, station],
+    "0100 11111111111 10111011101 00100101101 00000000000 000001",
+  )
+}
+
+test "a count is widened like any other field" {
+  readings = [(count, amount(15, 0))] + List.filled(15, dry)
+  expect written([301_003], readings)
+    == message([210_005, count, 301_003], "01111" + "00000001".repeat(15))
+}
+
+test "a widening leaves alone a field that a change has made wider" {
+  expect written([rain, 301_005], [(rain, amount(254, 1)), dry])
+    == message([210_009, rain, rain, 301_005], "011111111 000000000001")
+}
+
+test "the codes of a message that was widened can be used again" {
+  codes: List<Code> = [210_009, rain, rain]
+  expect written(codes, [(rain, amount(254, 1))]) == message(codes, "011111111")
+  expect written(codes, [(rain, amount(510, 1))]) == message([210_010, rain] + codes, "0111111111")
+}
+
+test "a field is widened as far as 56 bits" {
+  expect written([rain], [(rain, amount((1 << 56) - 3, 1))])
+    == message([210_056, rain, rain], "1".repeat(55) + "0")
+  expect written([rain], [(rain, amount((1 << 56) - 2, 1))]) fails Problem { fault: :too_large, .. }
 }

@@ -10,6 +10,7 @@ import ./precision { Changes }
 import ./problem { Problem }
 import ./tables { Tables }
 import ./value { Value }
+import ./widening { Widenings }
 
 // One field of a message. `depth` is how many repeats it's in, and `repetition` is which time
 // around the innermost of them it is, from 0.
@@ -30,6 +31,7 @@ type Repeated { code: Code, group: [Code] }
 
 pub type Expansion {
   tables: read Tables,
+  widenings: Widenings,
   current: Level,
   outer: List<Level> = [],
   changes: Changes = Changes {},
@@ -44,8 +46,9 @@ pub type Expansion {
 pub fn Expansion.new(tables: Tables, codes: [Code], work_limit: Int) -> Expansion fails Problem {
   claim if succeeds { result.steps_left == work_limit }
 
-  tables.check(codes)
-  Expansion { tables, current: Level { codes }, steps_left: work_limit }
+  (widenings, rest) = Widenings.read(tables, codes)
+  tables.check(rest)
+  Expansion { tables, widenings, current: Level { codes: rest }, steps_left: work_limit }
 }
 
 // Returns the next field, or none after the last. `previous` is the value of the field before,
@@ -68,6 +71,7 @@ pub fn Expansion.next(edit self, previous: Value, room: Int) -> Slot? fails Prob
       :element => return @slot(code)
       :sequence => @enter_sequence(code)
       :change(change) => @changes.set(change)
+      :widen(_) => fail Problem { fault: :bad_widening, code }
       :repeat(repeat) => if @begin_repeat(code, repeat, room) is some(count_code) {
         @take_step(count_code)
         return @slot(count_code)
@@ -101,7 +105,8 @@ fn Expansion.take_step(edit self, code: Code) fails Problem {
 
 fn Expansion.slot(self, code: Code) -> Slot fails Problem {
   element = @tables.element(code) else fail unknown(code)
-  field = @changes.apply(element.field) else fail Problem { fault: :bad_change, code }
+  changed = @changes.apply(element.field) else fail Problem { fault: :bad_change, code }
+  field = @widenings.apply(code, changed)
   Slot { code, field, depth: @current.depth, repetition: @current.repetition }
 }
 

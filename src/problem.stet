@@ -19,6 +19,7 @@ pub table Fault            | reason: Str {
   group_without_fields     | "the repeat covers no field"
   count_code_expected      | "the repeat isn't followed by the code of a count"
   bad_change               | "the changes in force put the field's width, scale or reference out of range"
+  bad_widening             | "a widening has to come first, with a width of 1 to 56 and an element's code"
   bad_count                | "the repeat's count is missing"
   repeat_beyond_data       | "the repeat's count is beyond the remaining data"
   repeat_beyond_work_limit | "the repeat's count is beyond the work limit"

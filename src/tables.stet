@@ -63,8 +63,12 @@ pub fn Tables.group(self, repeat: Repeat, following: [Code]) -> Group fails Faul
 // repeated no times.
 pub fn Tables.check(self, codes: [Code]) fails Problem {
   for code in codes {
-    if meaning(code) is none | some(:element | :sequence) and not @defines(code) {
-      fail Problem { fault: :unknown_code, code }
+    match meaning(code) {
+      some(:repeat(_) | :change(_)) => {}
+      some(:widen(_)) => fail Problem { fault: :bad_widening, code }
+      none | some(:element | :sequence) => if not @defines(code) {
+        fail Problem { fault: :unknown_code, code }
+      }
     }
   }
 

@@ -1,0 +1,224 @@
+// A small batch job that keeps the files, and leaves the format to the library.
+#define _POSIX_C_SOURCE 200809L
+#include <stdio.h>
+#include <stdlib.h>
+#include <string.h>
+#include "rain.h"
+
+static const char usage[] =
+    "usage: rainjob write TABLES REPORT > BULLETINS\n"
+    "       rainjob show TABLES BULLETINS\n"
+    "WORK_LIMIT sets the most steps that one message may take.\n";
+
+static int64_t work_limit = 1000000;
+
+static _Noreturn void die(const char *where, const char *why) {
+  fprintf(stderr, "rainjob: %s: %s\n", where, why);
+  exit(1);
+}
+
+// Returns the array, with room for one more than `size` items.
+static void *with_room(void *items, size_t size, size_t *capacity, size_t item_size) {
+  if (size < *capacity) return items;
+  *capacity = *capacity ? 2 * *capacity : 64;
+  items = realloc(items, *capacity * item_size);
+  if (!items) die("realloc", "out of memory");
+  return items;
+}
+
+// The caller frees the contents.
+static rain_Bytes read_file(const char *path) {
+  FILE *file = fopen(path, "rb");
+  if (!file) die(path, "can't open it");
+
+  uint8_t *data = NULL;
+  size_t size = 0, capacity = 0;
+  while (!feof(file)) {
+    data = with_room(data, size, &capacity, 1);
+    size += fread(data + size, 1, capacity - size, file);
+    if (ferror(file)) die(path, "can't read it");
+  }
+
+  fclose(file);
+  return (rain_Bytes){data, size};
+}
+
+static void print_text(FILE *to, rain_Text text) {
+  fwrite(text.data, 1, text.size, to);
+  rain_drop_Text(&text);
+}
+
+static void print_problem(const char *path, const char *part, size_t at, rain_Problem problem) {
+  fprintf(stderr, "rainjob: %s: ", path);
+  if (part) fprintf(stderr, "%s %zu: ", part, at);
+  print_text(stderr, rain_Problem_message(&problem));
+  fputc('\n', stderr);
+}
+
+// ---- Writing ----
+// In a report, a line of "bulletin" and codes begins a message, and each line after it has a code
+// and a value. A # begins a comment.
+
+typedef struct {
+  size_t line;  // Zero before the first bulletin.
+  uint32_t *codes;
+  size_t code_count, code_capacity;
+  rain_Reading *readings;
+  size_t reading_count, reading_capacity;
+} Draft;
+
+static const char blanks[] = " \t\r\n";
+
+static rain_Bytes bytes_of(const char *word) { return (rain_Bytes){(const uint8_t *)word, strlen(word)}; }
+
+// These two take the rest of their line from strtok.
+static bool add_codes(Draft *draft) {
+  for (char *word; (word = strtok(NULL, blanks));) {
+    rain_U32OrNone code = rain_parse_code(bytes_of(word));
+    if (!code.is_some) return false;
+    draft->codes = with_room(draft->codes, draft->code_count, &draft->code_capacity, sizeof(uint32_t));
+    draft->codes[draft->code_count++] = code.value;
+  }
+
+  return true;
+}
+
+static bool add_reading(Draft *draft, const char *code_word) {
+  char *value_word = strtok(NULL, blanks);
+  if (!draft->line || !value_word || strtok(NULL, blanks)) return false;
+
+  rain_U32OrNone code = rain_parse_code(bytes_of(code_word));
+  rain_ValueOrNone value = rain_Value_parse(bytes_of(value_word));
+  if (!code.is_some || !value.is_some) return false;
+
+  draft->readings =
+      with_room(draft->readings, draft->reading_count, &draft->reading_capacity, sizeof(rain_Reading));
+  draft->readings[draft->reading_count++] = (rain_Reading){.code = code.value, .value = value.value};
+  return true;
+}
+
+static bool write_draft(const rain_Tables *tables, const char *path, const Draft *draft) {
+  if (!draft->line) return true;
+
+  rain_U8ListOrProblem message = rain_encode(tables, (rain_U32Slice){draft->codes, draft->code_count},
+                                             (rain_ReadingSlice){draft->readings, draft->reading_count}, work_limit);
+  if (message.kind == rain_U8ListOrProblem_failed) {
+    print_problem(path, "bulletin at line", draft->line, message.failed);
+    return false;
+  }
+
+  fwrite(message.ok.data, 1, message.ok.size, stdout);
+  rain_drop_U8List(&message.ok);
+  return true;
+}
+
+// Stops at the first mistake, having written only the whole messages before it.
+static bool write_report(const rain_Tables *tables, const char *path) {
+  FILE *report = fopen(path, "r");
+  if (!report) die(path, "can't open it");
+
+  Draft draft = {0};
+  char *line = NULL;
+  size_t capacity = 0;
+  bool is_ok = true;
+  for (size_t number = 1; is_ok && getline(&line, &capacity, report) >= 0; number++) {
+    line[strcspn(line, "#")] = 0;
+    char *first = strtok(line, blanks);
+    if (!first) continue;
+
+    if (strcmp(first, "bulletin") == 0) {
+      if (!(is_ok = write_draft(tables, path, &draft))) break;
+      draft.line = number;
+      draft.code_count = draft.reading_count = 0;
+      is_ok = add_codes(&draft);
+    } else {
+      is_ok = add_reading(&draft, first);
+    }
+
+    if (!is_ok) fprintf(stderr, "rainjob: %s: line %zu isn't a bulletin's codes or one of its readings\n", path, number);
+  }
+
+  if (is_ok && !feof(report)) die(path, "can't read it");
+  is_ok = is_ok && write_draft(tables, path, &draft);
+  fclose(report);
+  free(line);
+  free(draft.codes);
+  free(draft.readings);
+  return is_ok;
+}
+
+// ---- Reading ----
+
+// Visits each message in a file, and returns whether all were good. It goes on past one that can't
+// be decoded, as long as it can tell where that one ends.
+static bool each_bulletin(const rain_Tables *tables, const char *path, void (*visit)(const rain_Bulletin *)) {
+  rain_Bytes file = read_file(path);
+  bool is_ok = true;
+  for (size_t at = 0; at < file.size;) {
+    rain_IntOrProblem size = rain_message_size((rain_Bytes){file.data + at, file.size - at});
+    if (size.kind == rain_IntOrProblem_failed) {
+      print_problem(path, "stopped at byte", at, size.failed);
+      is_ok = false;
+      break;
+    }
+
+    rain_BulletinOrProblem bulletin = rain_decode(tables, (rain_Bytes){file.data + at, (size_t)size.ok}, work_limit);
+    if (bulletin.kind == rain_BulletinOrProblem_failed) {
+      print_problem(path, "skipped the message at byte", at, bulletin.failed);
+      is_ok = false;
+    } else {
+      visit(&bulletin.ok);
+      rain_drop_Bulletin(&bulletin.ok);
+    }
+
+    at += (size_t)size.ok;
+  }
+
+  free((void *)file.data);
+  return is_ok;
+}
+
+// Prints the bulletin as a report that `write` can read.
+static void show(const rain_Bulletin *bulletin) {
+  printf("bulletin");
+  for (size_t i = 0; i < bulletin->codes.size; i++) printf(" %06u", bulletin->codes.data[i]);
+  putchar('\n');
+
+  for (size_t i = 0; i < bulletin->observations.size; i++) {
+    const rain_Observation *each = &bulletin->observations.data[i];
+    printf("%*s%06u ", 2 * (int)each->depth, "", each->code);
+    print_text(stdout, rain_Value_text(&each->value));
+    printf("  # %.*s", (int)each->name.size, each->name.data);
+    if (each->unit.size) printf(" (%.*s)", (int)each->unit.size, each->unit.data);
+    putchar('\n');
+  }
+}
+
+int main(int argc, char **argv) {
+  const char *command = argc == 4 ? argv[1] : "";
+  bool is_write = strcmp(command, "write") == 0, is_show = strcmp(command, "show") == 0;
+  if (!is_write && !is_show) {
+    fputs(usage, stderr);
+    return 2;
+  }
+
+  const char *limit = getenv("WORK_LIMIT");
+  if (limit) {
+    char *end;
+    work_limit = strtoll(limit, &end, 10);
+    if (end == limit || *end || work_limit < 0) die("WORK_LIMIT", "it isn't a number of steps");
+  }
+
+  rain_Bytes contents = read_file(argv[2]);
+  rain_TablesOrProblem tables = rain_Tables_parse(contents);
+  free((void *)contents.data);
+  if (tables.kind == rain_TablesOrProblem_failed) {
+    print_problem(argv[2], NULL, 0, tables.failed);
+    return 1;
+  }
+
+  bool is_ok = is_write ? write_report(&tables.ok, argv[3]) : each_bulletin(&tables.ok, argv[3], show);
+  rain_drop_Tables(&tables.ok);
+  if (fflush(stdout) != 0 || ferror(stdout)) die("standard output", "can't write it");
+  return is_ok ? 0 : 1;
+}

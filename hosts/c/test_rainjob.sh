@@ -1,0 +1,65 @@
+#!/bin/sh
+# Tests the batch job at the given path. It starts in the package's folder.
+set -eu
+
+rainjob=$1
+folder=$(mktemp -d)
+trap 'rm -r "$folder"' EXIT
+cp demo/* "$folder"
+cd "$folder"
+
+# Expects the job to exit with 1 and the given complaint. What it printed is left in `output`.
+refused() {
+  complaint=$1
+  shift
+  status=0
+  "$rainjob" "$@" > output 2> errors || status=$?
+  echo "rainjob: $complaint" | diff - errors
+  test "$status" = 1
+}
+
+# What's shown can be written again, and gives the same bytes.
+"$rainjob" write tables.csv february.txt > february.rain
+"$rainjob" show tables.csv february.rain > shown.txt
+"$rainjob" write tables.csv shown.txt | cmp - february.rain
+grep -E '^(bulletin| *013011)' shown.txt > rain.txt
+diff - rain.txt <<'END'
+bulletin 210013 013011 301011 101000 031001 307001
+    013011 0.0  # Precipitação (mm)
+    013011 trace  # Precipitação (mm)
+    013011 missing  # Precipitação (mm)
+    013011 12.5  # Precipitação (mm)
+    013011 682.8  # Precipitação (mm)
+bulletin 301011 307002
+  013011 0.04  # Precipitação (mm)
+END
+
+printf 'bulletin 013011\n013011 0.04\n' > fine.txt
+refused 'fine.txt: bulletin at line 1: readings[0]: code 013011: the reading has more decimals than its field' \
+  write tables.csv fine.txt
+test ! -s output
+
+printf 'bulletin 013011\n013011 1,5\n' > comma.txt
+refused "comma.txt: line 2 isn't a bulletin's codes or one of its readings" write tables.csv comma.txt
+
+printf '301001,sequence,A,301002\n301002,sequence,B,301001\n' > circular.csv
+refused 'circular.csv: code 301001: the sequence contains itself' show circular.csv february.rain
+
+printf '013011,rainfall,Precipita\347\343o,mm,1,0,12\n' > latin1.csv
+refused "latin1.csv: line 1: the text isn't UTF-8" show latin1.csv february.rain
+
+# This message has 101000 031001 013011, a count of 200 and no more data. Those after it are read.
+printf 'RAIN\0\0\0\25\0\3\101\0\37\1\15\13\3107777' | cat - february.rain > greedy.rain
+refused "greedy.rain: skipped the message at byte 0: code 101000: the repeat's count is beyond the remaining data" \
+  show tables.csv greedy.rain
+diff shown.txt output
+
+head -c 70 february.rain > cut.rain
+refused 'cut.rain: stopped at byte 54: the message is cut short' show tables.csv cut.rain
+
+# The 21st code that the first message follows is its third rainfall.
+(
+  export WORK_LIMIT=20
+  refused 'february.rain: skipped the message at byte 0: code 013011: the work limit was reached' \
+    show tables.csv february.rain
+)

@@ -1,5 +1,6 @@
-// A small batch job that keeps the files, and leaves the format to the library.
+// A small batch job that keeps the files and the statistics, and leaves the format to the library.
 #define _POSIX_C_SOURCE 200809L
+#include <inttypes.h>
 #include <stdio.h>
 #include <stdlib.h>
 #include <string.h>
@@ -8,6 +9,7 @@
 static const char usage[] =
     "usage: rainjob write TABLES REPORT > BULLETINS\n"
     "       rainjob show TABLES BULLETINS\n"
+    "       rainjob stats TABLES BULLETINS\n"
     "WORK_LIMIT sets the most steps that one message may take.\n";
 
 static int64_t work_limit = 1000000;
@@ -194,10 +196,92 @@ static void show(const rain_Bulletin *bulletin) {
   }
 }
 
+// ---- Statistics ----
+
+// C would read a code with its leading zeros as octal.
+enum { STATION_CODE = 1001, RAINFALL_CODE = 13011 };
+
+// Totals are exact, in thousandths of the rainfall's unit.
+enum { TOTAL_SCALE = 3 };
+
+typedef struct {
+  rain_Value id;  // It's missing for rainfall that has no station before it.
+  int64_t wet, dry, traces, missing, total, most;
+} Station;
+
+static Station *stations;
+static size_t station_count, station_capacity;
+
+static Station *find_station(rain_Value id) {
+  for (size_t i = 0; i < station_count; i++) {
+    rain_Value other = stations[i].id;
+    if (other.kind == id.kind && (id.kind != rain_Value_amount || other.amount.units == id.amount.units)) {
+      return &stations[i];
+    }
+  }
+
+  stations = with_room(stations, station_count, &station_capacity, sizeof(Station));
+  stations[station_count] = (Station){.id = id};
+  return &stations[station_count++];
+}
+
+static void add_rainfall(Station *station, rain_Value value) {
+  if (value.kind == rain_Value_missing) {
+    station->missing++;
+  } else if (value.kind == rain_Value_trace) {
+    station->traces++;
+  } else if (value.amount.units == 0) {
+    station->dry++;
+  } else {
+    rain_IntOrInexact units = rain_Amount_units_at(&value.amount, TOTAL_SCALE);
+    if (units.kind != rain_IntOrInexact_ok || __builtin_add_overflow(station->total, units.ok, &station->total)) {
+      die("stats", "a station's total can't be kept exactly in thousandths");
+    }
+
+    station->wet++;
+    if (units.ok > station->most) station->most = units.ok;
+  }
+}
+
+// Rainfall belongs to the last station that came before it in the same bulletin.
+static void add_to_stats(const rain_Bulletin *bulletin) {
+  Station *station = NULL;
+  for (size_t i = 0; i < bulletin->observations.size; i++) {
+    const rain_Observation *each = &bulletin->observations.data[i];
+    if (each->code == STATION_CODE) station = find_station(each->value);
+    if (each->code != RAINFALL_CODE) continue;
+    if (!station) station = find_station((rain_Value){.kind = rain_Value_missing});
+    add_rainfall(station, each->value);
+  }
+}
+
+// A station with nothing but gaps has no total, and one whose only rain was a trace isn't shown as dry.
+static void print_rainfall(const Station *station, int64_t units) {
+  rain_Value value = {.kind = rain_Value_amount, .amount = {.units = units, .scale = TOTAL_SCALE}};
+  if (!station->wet && station->traces) value.kind = rain_Value_trace;
+  if (!station->wet && !station->traces && !station->dry) value.kind = rain_Value_missing;
+  putchar(',');
+  print_text(stdout, rain_Value_text(&value));
+}
+
+static void print_stats(void) {
+  puts("station,wet,dry,trace,missing,total,most");
+  for (size_t i = 0; i < station_count; i++) {
+    const Station *each = &stations[i];
+    print_text(stdout, rain_Value_text(&each->id));
+    printf(",%" PRId64 ",%" PRId64 ",%" PRId64 ",%" PRId64, each->wet, each->dry, each->traces, each->missing);
+    print_rainfall(each, each->total);
+    print_rainfall(each, each->most);
+    putchar('\n');
+  }
+
+  free(stations);
+}
+
 int main(int argc, char **argv) {
   const char *command = argc == 4 ? argv[1] : "";
-  bool is_write = strcmp(command, "write") == 0, is_show = strcmp(command, "show") == 0;
-  if (!is_write && !is_show) {
+  bool is_write = strcmp(command, "write") == 0, is_stats = strcmp(command, "stats") == 0;
+  if (!is_write && !is_stats && strcmp(command, "show") != 0) {
     fputs(usage, stderr);
     return 2;
   }
@@ -217,7 +301,9 @@ int main(int argc, char **argv) {
     return 1;
   }
 
-  bool is_ok = is_write ? write_report(&tables.ok, argv[3]) : each_bulletin(&tables.ok, argv[3], show);
+  bool is_ok = is_write ? write_report(&tables.ok, argv[3])
+                        : each_bulletin(&tables.ok, argv[3], is_stats ? add_to_stats : show);
+  if (is_stats) print_stats();
   rain_drop_Tables(&tables.ok);
   if (fflush(stdout) != 0 || ferror(stdout)) die("standard output", "can't write it");
   return is_ok ? 0 : 1;

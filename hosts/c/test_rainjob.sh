@@ -63,3 +63,30 @@ refused 'cut.rain: stopped at byte 54: the message is cut short' show tables.csv
   refused 'february.rain: skipped the message at byte 0: code 013011: the work limit was reached' \
     show tables.csv february.rain
 )
+
+# Statistics keep gaps, traces and dry days apart, and add readings of different precisions.
+cat february.txt - > season.txt <<'END'
+bulletin 013011 102003 001001 013011
+013011 1
+001001 82331
+013011 0.1
+001001 1
+013011 missing
+001001 2
+013011 0
+END
+"$rainjob" write tables.csv season.txt > season.rain
+"$rainjob" stats tables.csv season.rain > stats.csv
+diff - stats.csv <<'END'
+station,wet,dry,trace,missing,total,most
+83781,0,1,1,1,trace,trace
+83784,2,0,0,0,695.300,682.800
+82331,2,0,0,0,0.140,0.100
+missing,1,0,0,0,1.000,1.000
+1,0,0,0,1,missing,missing
+2,0,1,0,0,0.000,0.000
+END
+
+printf 'bulletin 207003 013011\n013011 0.0001\n' > finest.txt
+"$rainjob" write tables.csv finest.txt > finest.rain
+refused "stats: a station's total can't be kept exactly in thousandths" stats tables.csv finest.rain

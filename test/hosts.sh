@@ -1,10 +1,14 @@
 #!/bin/sh
-# Builds the library for C, and runs the C caller's tests. It runs in the package's folder.
+# Builds the library for C, and runs the C callers' tests. It runs in the package's folder.
 set -eu
 
 stet build --lib c rain.stet -o dist/c
 
 # The sanitizers catch a result that's leaked, or used after it's freed.
-cc -O1 -g -Wall -Wextra -Werror -fsanitize=address,undefined -fno-sanitize-recover=all -iquote dist/c \
-  hosts/c/rainjob.c dist/c/librain.a -pthread -o dist/rainjob-checked
+for name in rainjob test_library; do
+  cc -O1 -g -Wall -Wextra -Werror -fsanitize=address,undefined -fno-sanitize-recover=all \
+    -iquote dist/c "hosts/c/$name.c" dist/c/librain.a -pthread -o "dist/$name-checked"
+done
+
 sh hosts/c/test_rainjob.sh "$PWD/dist/rainjob-checked"
+dist/test_library-checked

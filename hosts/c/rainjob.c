@@ -1,6 +1,7 @@
 // A small batch job that keeps the files and the statistics, and leaves the format to the library.
-#define _POSIX_C_SOURCE 200809L
+#define _XOPEN_SOURCE 700
 #include <inttypes.h>
+#include <search.h>
 #include <stdio.h>
 #include <stdlib.h>
 #include <string.h>
@@ -209,20 +210,23 @@ typedef struct {
   int64_t wet, dry, traces, missing, total, most;
 } Station;
 
-static Station *stations;
-static size_t station_count, station_capacity;
+// A search tree, which lasts until the job exits.
+static void *stations;
+
+static int compare_stations(const void *left, const void *right) {
+  rain_Value a = ((const Station *)left)->id, b = ((const Station *)right)->id;
+  if (a.kind != rain_Value_amount || b.kind != rain_Value_amount) return b.kind - a.kind;
+  return (a.amount.units > b.amount.units) - (a.amount.units < b.amount.units);
+}
 
 static Station *find_station(rain_Value id) {
-  for (size_t i = 0; i < station_count; i++) {
-    rain_Value other = stations[i].id;
-    if (other.kind == id.kind && (id.kind != rain_Value_amount || other.amount.units == id.amount.units)) {
-      return &stations[i];
-    }
-  }
+  Station **found = tfind(&(Station){.id = id}, &stations, compare_stations);
+  if (found) return *found;
 
-  stations = with_room(stations, station_count, &station_capacity, sizeof(Station));
-  stations[station_count] = (Station){.id = id};
-  return &stations[station_count++];
+  Station *station = malloc(sizeof *station);
+  if (station) *station = (Station){.id = id};
+  if (!station || !tsearch(station, &stations, compare_stations)) die("stats", "out of memory");
+  return station;
 }
 
 static void add_rainfall(Station *station, rain_Value value) {
@@ -264,18 +268,21 @@ static void print_rainfall(const Station *station, int64_t units) {
   print_text(stdout, rain_Value_text(&value));
 }
 
+static void print_station(const void *node, VISIT visit, int depth) {
+  (void)depth;
+  if (visit != postorder && visit != leaf) return;
+
+  const Station *each = *(Station *const *)node;
+  print_text(stdout, rain_Value_text(&each->id));
+  printf(",%" PRId64 ",%" PRId64 ",%" PRId64 ",%" PRId64, each->wet, each->dry, each->traces, each->missing);
+  print_rainfall(each, each->total);
+  print_rainfall(each, each->most);
+  putchar('\n');
+}
+
 static void print_stats(void) {
   puts("station,wet,dry,trace,missing,total,most");
-  for (size_t i = 0; i < station_count; i++) {
-    const Station *each = &stations[i];
-    print_text(stdout, rain_Value_text(&each->id));
-    printf(",%" PRId64 ",%" PRId64 ",%" PRId64 ",%" PRId64, each->wet, each->dry, each->traces, each->missing);
-    print_rainfall(each, each->total);
-    print_rainfall(each, each->most);
-    putchar('\n');
-  }
-
-  free(stations);
+  twalk(stations, print_station);
 }
 
 int main(int argc, char **argv) {

@@ -79,14 +79,23 @@ END
 "$rainjob" stats tables.csv season.rain > stats.csv
 diff - stats.csv <<'END'
 station,wet,dry,trace,missing,total,most
-83781,0,1,1,1,trace,trace
-83784,2,0,0,0,695.300,682.800
-82331,2,0,0,0,0.140,0.100
-missing,1,0,0,0,1.000,1.000
 1,0,0,0,1,missing,missing
 2,0,1,0,0,0.000,0.000
+82331,2,0,0,0,0.140,0.100
+83781,0,1,1,1,trace,trace
+83784,2,0,0,0,695.300,682.800
+missing,1,0,0,0,1.000,1.000
 END
 
 printf 'bulletin 207003 013011\n013011 0.0001\n' > finest.txt
 "$rainjob" write tables.csv finest.txt > finest.rain
 refused "stats: a station's total can't be kept exactly in thousandths" stats tables.csv finest.rain
+
+# A bulletin can have 200,000 stations, though the tables' count stops at 254.
+awk 'BEGIN {
+  print "bulletin 102000 031001 001001 013011\n031001 200000"
+  for (n = 1; n <= 200000; n++) print "001001 " n "\n013011 " n % 1000 ".5"
+}' > network.txt
+"$rainjob" write tables.csv network.txt > network.rain
+"$rainjob" stats tables.csv network.rain > stats.csv
+test "$(sed -n 200000p stats.csv)" = 199999,1,0,0,0,999.500,999.500

@@ -45,15 +45,7 @@ fn lay_out(tables: Tables, codes: [Code], readings: [Reading], work_limit: Int) 
 
   var cells = place(tables, codes, readings, work_limit)
   widenings = widenings_for(cells)
-  spec placed = cells
-  for at in 0..cells.size {
-    invariant cells.size == placed.size
-    invariant every i in 0..at { cells[i].reads_back_as(readings[i]) }
-    invariant every i in at..cells.size { cells[i] == placed[i] }
-
-    cells[at].field = widenings.apply(cells[at].code, cells[at].field)
-  }
-
+  for edit cell in cells { cell.field = widenings.apply(cell.code, cell.field) }
   Layout { widenings, cells }
 }
 

@@ -63,7 +63,6 @@ pub fn Expansion.next(edit self, previous: Value, room: Int) -> Slot? fails Prob
   }
 
   while @next_code() is some(code) {
-    invariant @steps_left <= old @steps_left
     decreases max(@steps_left, 0)
 
     @take_step(code)

@@ -42,6 +42,7 @@ export fn Amount.units_at(self, scale: i8) -> Int fails Inexact {
   if scale >= @scale { return units }
 
   for done in 0..Int(@scale) - scale {
+    // Only zeros have been dropped so far.
     invariant @units == units * ten_to(done)
 
     if units % 10 != 0 { fail :loses_digits }

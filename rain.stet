@@ -1,4 +1,50 @@
 // Reads and writes rainfall bulletins that carry their own list of field codes.
+//
+// These are the two main calls. The other exports are beside their types, in src/.
 
-import ./src/decoder
-import ./src/encoder
+must only panic explicitly
+
+import ./src/code { Code }
+import ./src/decoder { Observation, read_fields }
+import ./src/encoder { Reading, write_fields }
+import ./src/frame
+import ./src/problem { Problem }
+import ./src/tables { Tables }
+
+// A message's own codes, and the fields that they expand to, in order.
+pub data Bulletin { codes: List<Code>, observations: List<Observation> }
+
+// Decodes one whole message. The result can be used until the tables are freed.
+//
+// Each code takes one step of the work limit whenever it's followed, so that limit bounds both the
+// time and the number of observations.
+export fn decode(tables: Tables, message: [u8], work_limit: Int) -> Bulletin fails Problem {
+  from tables
+
+  // A small message can't fill the caller's memory.
+  claim if succeeds { result.observations.size <= max(work_limit, 0) }
+  claim if succeeds { result.observations.size <= 8 * message.size }
+  claim never panics
+  claim terminates
+
+  parts = frame.unwrap(message)
+  observations = read_fields(tables, parts.codes, parts.data, work_limit)
+  Bulletin { codes: parts.codes, observations }
+}
+
+// Writes one message. There has to be a reading for each field that the codes expand to, in order,
+// including each count that a repeat takes from the data. An amount can be at any scale, as long as
+// its field can hold it exactly.
+//
+// If a reading is too large for its field, or would be all ones, that element is widened, and the
+// message's codes then begin with the instruction for that.
+//
+// It takes as many steps of the work limit as decoding the message will.
+export fn encode(tables: Tables, codes: [Code], readings: [Reading], work_limit: Int) -> List<u8>
+    fails Problem {
+  claim never panics
+  claim terminates
+
+  (widenings, data) = write_fields(tables, codes, readings, work_limit)
+  frame.wrap(widenings + codes, data)
+}

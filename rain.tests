@@ -1,10 +1,6 @@
 // Compares the library with a plain reader, on random tables and messages.
 
 import random
-import ./src/decoder { decode }
-import ./src/encoder { Reading, encode }
-import ./src/problem { Problem }
-import ./src/tables { Tables }
 import ./src/value { Amount, Value }
 
 // ## The plain reader

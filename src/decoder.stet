@@ -1,11 +1,10 @@
-// Reads a whole message.
+// Reads a message's data into observations.
 
 must only panic explicitly
 
 import cursor/bits
 import ./code { Code }
 import ./expansion { Expansion, Slot }
-import ./frame
 import ./problem { Problem }
 import ./tables { Tables }
 import ./value { Value }
@@ -22,28 +21,7 @@ pub data Observation {
   repetition: Int = 0,
 }
 
-// A message's own codes, and the fields that they expand to, in order.
-pub data Bulletin { codes: List<Code>, observations: List<Observation> }
-
-// Decodes one whole message. The result can be used until the tables are freed.
-//
-// Each code takes one step of the work limit whenever it's followed, so that limit bounds both the
-// time and the number of observations.
-export fn decode(tables: Tables, message: [u8], work_limit: Int) -> Bulletin fails Problem {
-  from tables
-
-  // A small message can't fill the caller's memory.
-  claim if succeeds { result.observations.size <= max(work_limit, 0) }
-  claim if succeeds { result.observations.size <= 8 * message.size }
-  claim never panics
-  claim terminates
-
-  parts = frame.unwrap(message)
-  observations = read_fields(tables, parts.codes, parts.data, work_limit)
-  Bulletin { codes: parts.codes, observations }
-}
-
-fn read_fields(tables: Tables, codes: [Code], data: [u8], work_limit: Int) -> List<Observation>
+pub fn read_fields(tables: Tables, codes: [Code], data: [u8], work_limit: Int) -> List<Observation>
     fails Problem {
   from tables
 

@@ -1,3 +1,4 @@
+import /rain as library { decode }
 import ./samples {
   amount, count, long_count, message, rain, sample_tables, sample_text, station, temperature,
 }

@@ -1,4 +1,4 @@
-// Writes a whole message.
+// Writes readings as a message's data.
 
 must only panic explicitly
 
@@ -6,7 +6,6 @@ import cursor/bits
 import ./code { Code }
 import ./expansion { Expansion, Slot }
 import ./field { Field, Stored, Width, all_ones, is_same, width_needed }
-import ./frame
 import ./problem { Fault, Problem }
 import ./tables { Tables }
 import ./value { Value }
@@ -16,21 +15,15 @@ import ./widening { Widenings }
 // can't shift the others into the wrong fields.
 pub data Reading { code: Code, value: Value }
 
-// Writes one message. There has to be a reading for each field that the codes expand to, in order,
-// including each count that a repeat takes from the data. An amount can be at any scale, as long as
-// its field can hold it exactly.
-//
-// If a reading is too large for its field, or would be all ones, that element is widened, and the
-// message's codes then begin with the instruction for that.
-//
-// It takes as many steps of the work limit as decoding the message will.
-export fn encode(tables: Tables, codes: [Code], readings: [Reading], work_limit: Int) -> List<u8>
-    fails Problem {
-  claim never panics
-  claim terminates
-
+// Returns the codes that have to come before the given ones to widen fields, and the data.
+pub fn write_fields(
+  tables: Tables,
+  codes: [Code],
+  readings: [Reading],
+  work_limit: Int,
+) -> (List<Code>, List<u8>) fails Problem {
   layout = lay_out(tables, codes, readings, work_limit)
-  frame.wrap(layout.widenings.codes() + codes, pack(layout.cells))
+  (layout.widenings.codes(), pack(layout.cells))
 }
 
 data Layout { widenings: Widenings, cells: List<Cell> }

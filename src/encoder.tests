@@ -1,3 +1,4 @@
+import /rain as library { encode }
 import ./samples { amount, count, long_count, message, rain, sample_tables, station, temperature }
 
 const dry: (Code, Value) = (rain, amount(0, 0))

@@ -16,3 +16,26 @@
 4. Tables in which a sequence contains itself, however indirectly, are refused.
 5. A repeat count beyond the remaining data or the work limit is refused.
 6. No message or table, however damaged, crashes or hangs the batch job.
+
+## Other rules
+- A trace is refused in any field but rainfall, and negative rainfall is refused.
+- Widening only adds room at the top. A reading below its field's reference is refused, as is one
+  that would need more than 56 bits.
+- The writer widens only the elements that need it, by as few bits as will do. Counts and identifiers
+  are widened too. Widenings that the caller's codes already have are kept, and take no steps.
+- A repeat's count is an observation, and the writer needs a reading for it. A count that's all ones
+  is missing, so it's refused.
+- A count that's more than the bits or steps left is refused at once. A smaller one that still can't
+  be met is refused when the data or the steps run out, with the fault for that.
+- A repeat has to cover at least one field, and has to end within its own list and any outer repeat.
+  Its XX counts a sequence as one code, and includes an inner repeat's codes.
+- A change of precision carries on past the end of a sequence or a repetition, but not into the next
+  message. Changes of different kinds add up.
+- One bad entry makes the whole tables fail, even if no message uses it. One bad code or field makes
+  the whole message fail, and so does data after the last field, or padding that isn't zero.
+- A number in text has a decimal point, and never a comma.
+- rainjob's work limit is 1,000,000 steps for each message, unless WORK_LIMIT sets another.
+- `rainjob write` stops at the first bad bulletin. `show` and `stats` report a bad message and go on,
+  if they can tell where it ends. All three then exit with 1.
+- `rainjob stats` adds each 013011 to the last 001001 before it in the same bulletin, and doesn't look
+  for days that were sent twice. It stops if a total can't be kept exactly in thousandths.

@@ -1,6 +1,6 @@
 import /rain as library { decode }
 import ./samples {
-  amount, count, long_count, message, rain, sample_tables, sample_text, station, temperature,
+  amount, count, flag, long_count, message, rain, sample_tables, sample_text, station, temperature,
 }
 
 fn values_in(codes: [Code], binary: Str, work_limit: Int = 1000) -> List<Value> {
@@ -96,6 +96,26 @@ test "a count beyond the remaining data is refused" {
   // Here there are more bits than repetitions, but too few for the fields.
   expect values_in([101_000, count, rain], "0010 00000001") fails Problem {
     fault: :data_ends_early,
+    ..,
+  }
+}
+
+test "a repeat can use every bit that's left" {
+  expect values_in([101_008, flag], "00000000").size == 8
+  expect values_in([rain, 101_008, flag], "00000001 00000000").size == 1 + 8
+  expect values_in([101_000, count, flag], "1100 0000 00000000").size == 1 + 12
+}
+
+test "a count that's one more than the bits left is refused at once" {
+  expect values_in([rain, 101_009, flag], "00000001 00000000") fails Problem {
+    fault: :repeat_beyond_data,
+    code: 101_009,
+    ..,
+  }
+
+  expect values_in([count, 101_000, count, flag], "0000 1001 00000000") fails Problem {
+    fault: :repeat_beyond_data,
+    code: 101_000,
     ..,
   }
 }

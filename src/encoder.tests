@@ -55,6 +55,23 @@ test "a count has to be one that a reader would accept" {
   }
 }
 
+test "a repeat can use every reading that's left, and no more" {
+  expect written([rain, 101_002, rain], [dry, dry, dry])
+    == message([rain, 101_002, rain], "00000001".repeat(3))
+  expect written([rain, 101_003, rain], [dry, dry, dry]) fails Problem {
+    fault: :repeat_beyond_data,
+    code: 101_003,
+    ..,
+  }
+
+  // Here the readings run out just before the repeat.
+  expect written([301_003], [(count, amount(1, 0))]) fails Problem {
+    fault: :repeat_beyond_data,
+    code: 101_000,
+    ..,
+  }
+}
+
 test "a count can be given at another scale" {
   expect written([301_003], [(count, amount(10, 1)), dry]) == message([301_003], "0001 00000001")
 }

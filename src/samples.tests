@@ -6,6 +6,7 @@ import ./tables { Tables }
 import ./value { Amount, Value }
 
 pub const station: Code = 1001
+pub const flag: Code = 2001
 pub const temperature: Code = 12_101
 pub const rain: Code = 13_011
 pub const count: Code = 31_001
@@ -13,6 +14,7 @@ pub const long_count: Code = 31_002
 
 pub const sample_text = """
   001001,identifier,Station,,0,100,6
+  002001,identifier,Flag,,0,0,1
   012101,measure,Temperature,°C,1,-400,10
   013011,rainfall,Rainfall,mm,1,0,8
   031001,count,Count,,0,0,4

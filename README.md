@@ -68,6 +68,9 @@ ones is missing. Otherwise they're a number n:
 it, or one with YYY = 000 cancels it. 210 pairs come before a message's other codes, and the writer
 adds them by itself.
 
+With all of its changes added up, and before any widening, a field has to have 1 to 56 bits, a scale
+from -18 to 18 and a reference from -2^56 to 2^56. Otherwise the message is refused.
+
 **A message** is `RAIN`, its whole size in 4 bytes, the number of codes in 2, the codes in 2 each
 (2 bits of F, 6 of XX and 8 of YYY), the fields, zeros up to a whole byte, and `7777`. Everything is
 written highest bit first. There's no checksum.
@@ -77,6 +80,9 @@ written highest bit first. There's no checksum.
   any widening, and are all ones only if the reading is missing. The reader's rule for that field
   turns them back into the reading: missing as missing, a trace as a trace, and a number as exactly
   that number, zero included.
+- A change of precision gives a field exactly the width, scale and reference above, and is refused
+  just when one of them is beyond its limit. Under 207YYY, a field still holds every number that it
+  could before.
 - When `rain_Amount_units_at` succeeds, its answer is exact.
 - `rain_decode` and `rain_encode` end without a panic on any message, codes or readings, as long as
   memory lasts. A message gives no more observations than the work limit, or than it has bits.

@@ -171,6 +171,17 @@ test "a change that leaves no usable field is refused" {
   expect values_in([change, rain], "") fails Problem { fault: :bad_change, code: 13_011, .. }
 }
 
+test "more decimals than a field's reference has room for are refused" {
+  tables = Tables.parse("012101,measure,Far below zero,,0,-2000000000,10")
+  bulletin = decode(tables, message([207_007, temperature], "0".repeat(34)), 1000)
+  expect bulletin.observations[0].value == amount(-20_000_000_000_000_000, 7)
+  expect decode(tables, message([207_008, temperature], "0".repeat(37)), 1000) fails Problem {
+    fault: :bad_change,
+    code: 12_101,
+    ..,
+  }
+}
+
 test "a widened element has a wider missing marker, and the widest widening counts" {
   expect values_in([210_009, rain, 210_004, rain, rain, rain], "011111111 111111111")
     == [amount(254, 1), :missing]

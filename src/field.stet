@@ -24,6 +24,15 @@ pub data Field { kind: Kind, scale: Scale, reference: Reference, width: Width }
 
 pub fn all_ones(width: Width) -> Int { (1 << width) - 1 }
 
+// Whether the field can hold that many units without being widened.
+pub spec fn Field.has_room_for(self, units: Int) -> Bool {
+  if @kind is :rainfall {
+    0 <= units <= (1 << @width) - 3
+  } else {
+    0 <= units - @reference <= (1 << @width) - 2
+  }
+}
+
 // Returns the value that a field's bits stand for.
 pub fn Field.value_of(self, bits: Int) -> Value {
   require 0 <= bits <= all_ones(@width)
@@ -31,6 +40,11 @@ pub fn Field.value_of(self, bits: Int) -> Value {
   claim (result is :missing) == (bits + 1 == 1 << @width)
   claim (result is :trace) == (@kind is :rainfall and bits == 0)
   claim if @kind is :rainfall and result is :amount(rain) { rain.units >= 0 }
+  claim if result is :amount(amount) {
+    amount.scale == @scale
+      and amount.units == if @kind is :rainfall { bits - 1 } else { bits + @reference }
+      and @has_room_for(amount.units)
+  }
 
   if bits == all_ones(@width) { :missing } else { @real_value_of(bits) }
 }

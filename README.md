@@ -84,8 +84,10 @@ written highest bit first. There's no checksum.
   just when one of them is beyond its limit. Under 207YYY, a field still holds every number that it
   could before.
 - When `rain_Amount_units_at` succeeds, its answer is exact.
-- `rain_decode` and `rain_encode` end without a panic on any message, codes or readings, as long as
-  memory lasts. A message gives no more observations than the work limit, or than it has bits.
+- Tables in which a sequence contains itself, however indirectly, are refused, and no others are
+  called circular.
+- `rain_Tables_parse`, `rain_decode` and `rain_encode` end without a panic on any tables, message,
+  codes or readings, as long as memory lasts. A message gives no more observations than the work limit, or than it has bits.
 - The check on a repeat's count refuses it exactly when it's more than the room or the steps that are
   left. Working out that room is only tested.
 
@@ -93,7 +95,6 @@ written highest bit first. There's no checksum.
 - Expanding the codes, packing the bits and recording the widenings, and so the round trip of a whole
   message, and that good input is accepted. These are compared with messages worked by hand, and
   with a separate plain reader on random tables and messages.
-- Reading tables, and refusing circular ones. The tests try every way for three sequences to contain
-  one another, and a circle of 16,384.
+- Reading the tables' rows.
 - Values as text, and the C programs, which run under sanitizers. One message of 3 million readings
   is written and read back. The refusal of a message of 4 GiB isn't tested.

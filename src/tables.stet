@@ -8,14 +8,12 @@
 must only panic explicitly
 
 import csv
-import graph
 import ./code { Code, Repeat, meaning, parse_code }
 import ./field { Field, Kind, Scale, Width }
+import ./nesting { Sequence, innermost_first, is_circular }
 import ./problem { Fault, Problem }
 
 pub data Element { name: Text, unit: Text, field: Field }
-
-type Sequence { codes: List<Code>, line: Size }
 
 // The codes that follow a repeat: its count's if that's in the data, those it repeats, and the
 // rest.
@@ -30,6 +28,11 @@ pub type Tables {
 
 // Reads tables from the contents of a file. They keep no reference to it.
 export fn Tables.parse(contents: [u8]) -> Tables fails Problem {
+  // No sequence contains itself, however indirectly.
+  claim if succeeds { not is_circular(result.sequences) }
+  claim never panics
+  claim terminates
+
   var tables = Tables { elements: Map(), sequences: Map() }
   lines = (contents.strip_prefix("\u{feff}") else contents).split('\n').list()
   for index, untrimmed in lines {
@@ -98,25 +101,17 @@ fn Tables.defines(self, code: Code) -> Bool { @elements.has(code) or @sequences.
 
 // Every sequence is checked now, even one that no message will use.
 fn Tables.check_sequences(edit self) fails Problem {
-  for code in @innermost_first() {
-    sequence = @sequences.get(code) else panic("only sequences were sorted")
+  claim identical(@sequences, old @sequences)
+  claim (fails Problem { fault: :circular, .. }) == is_circular(@sequences)
+
+  order = innermost_first(@sequences) catch circle {
+    fail Problem { fault: :circular, code: circle.codes.min() }
+  }
+
+  for code in order {
+    sequence = @sequences[code]
     @check(sequence.codes) catch problem { fail Problem { ..problem, line: sequence.line } }
     if @has_field(sequence.codes) { @sequences_with_fields.add(code) }
-  }
-}
-
-// Returns the sequences' codes, each after all of those that it contains.
-fn Tables.innermost_first(self) -> List<Code> fails Problem {
-  var edges = List<(Code, Code)>()
-  for outer, sequence in @sequences {
-    for inner in sequence.codes {
-      if @sequences.has(inner) { edges.push((outer, inner)) }
-    }
-  }
-
-  match graph.dependency_order(@sequences.keys(), edges) {
-    :sorted(codes) => codes
-    :cycle(codes) => fail Problem { fault: :circular, code: codes.min() }
   }
 }
 

@@ -77,6 +77,12 @@ test "a circular table is refused by the name of a sequence in the circle" {
   ) fails Problem { fault: :circular, code: 301_002, .. }
 }
 
+test "a circle is named by its lowest code, wherever the search enters it" {
+  expect Tables.parse(
+    "301001,sequence,A,301003\n301003,sequence,C,301002\n301002,sequence,B,301003"
+  ) fails Problem { fault: :circular, code: 301_002, .. }
+}
+
 // There are 512 ways for three sequences to contain one another.
 test "tables are refused exactly when they're circular" {
   for links in 0..512 {

@@ -19,9 +19,40 @@ const min_size = header_size + 4
 
 pub data Frame { codes: List<Code>, data: [u8] }
 
+// Whether the bytes are one whole frame, as it's drawn above.
+pub spec fn is_framed(message: [u8]) -> Bool {
+  message.size >= 14
+    and message[..4] == "RAIN".bytes
+    and big_endian(message[4..8]) == message.size
+    and 14 + 2 * big_endian(message[8..10]) <= message.size
+    and message[message.size - 4..] == "7777".bytes
+}
+
+pub spec fn codes_in(message: [u8]) -> List<Code> {
+  require is_framed(message)
+
+  range_list(0, big_endian(message[8..10])).map(i => code_at(message, 10 + 2 * i))
+}
+
+pub spec fn data_in(message: [u8]) -> [u8] {
+  require is_framed(message)
+
+  message[10 + 2 * big_endian(message[8..10])..message.size - 4]
+}
+
+// F is the top two bits of the first byte, XX is its other six, and YYY is the second byte.
+spec fn code_at(message: [u8], at: Int) -> Code {
+  (first, second) = (message.get(at) else 0, message.get(at + 1) else 0)
+  100_000 * u32(first / 64) + 1000 * u32(first % 64) + second
+}
+
 // Returns the size of the message that the bytes begin with, so that a file can hold several.
 export fn message_size(bytes: [u8]) -> Size fails Problem {
   claim if succeeds { min_size <= result <= bytes.size }
+  claim if succeeds { result == big_endian(bytes[4..8]) }
+  claim every size in 0..=bytes.size {
+    if is_framed(bytes[..size]) { succeeds and result == size }
+  }
 
   if not start_mark.bytes.starts_with(bytes.first_items(4)) {
     fail Problem { fault: :not_a_message }
@@ -34,6 +65,11 @@ export fn message_size(bytes: [u8]) -> Size fails Problem {
 }
 
 pub fn unwrap(message: [u8]) -> Frame fails Problem {
+  claim succeeds == is_framed(message)
+  claim if succeeds {
+    result.codes == codes_in(message) and result.data == data_in(message)
+  }
+
   claim if succeeds { result.data.size < message.size }
 
   if message_size(message) != message.size { fail Problem { fault: :bad_size } }
@@ -42,18 +78,38 @@ pub fn unwrap(message: [u8]) -> Frame fails Problem {
   data = message.slice(data_start, message.size - 4) else fail Problem { fault: :bad_size }
 
   var codes = List<Code>()
-  for at in header_size..data_start by 2 { codes.push(from_bits(message.load_be16(at))) }
+  for done in 0..code_count {
+    invariant codes.size == done and every i, code in codes { code == code_at(message, 10 + 2 * i) }
+
+    codes.push(from_bits(message.load_be16(header_size + 2 * done)))
+  }
+
   Frame { codes, data }
 }
 
 pub fn wrap(codes: [Code], data: [u8]) -> List<u8> fails Problem {
+  claim if succeeds {
+    is_framed(result) and codes_in(result) == codes and data_in(result) == data
+  }
+
+  claim succeeds
+    == (codes.size <= 65_535
+      and 14 + 2 * codes.size + data.size < 1 << 32
+      and every code in codes { to_bits(code) is not none })
+
   code_count = u16.of(codes.size) else fail Problem { fault: :too_many_codes }
   size = u32.of(min_size + 2 * codes.size + data.size) else fail Problem { fault: :too_much_data }
 
   var message = copy start_mark.bytes
   message.put_be32(size)
   message.put_be16(code_count)
-  for code in codes {
+  spec header = message
+  for done, code in codes {
+    invariant message.size == 10 + 2 * done and message[..10] == header
+    invariant every i in 0..done {
+      codes[i] == code_at(message, 10 + 2 * i) and to_bits(codes[i]) is not none
+    }
+
     message.put_be16(to_bits(code) else fail Problem { fault: :bad_code, code })
   }
 

@@ -2,10 +2,11 @@
 
 must only panic explicitly
 
-import cursor/bits
+import cursor/bits { number_at }
 import ./code { Code }
 import ./expansion { Expansion, Slot }
 import ./field { Field, Stored, Width, all_ones, is_same, width_needed }
+import ./packing { Packer, ends_at }
 import ./problem { Fault, Problem }
 import ./tables { Tables }
 import ./value { Value }
@@ -115,13 +116,32 @@ fn fill(slot: Slot, reading: Reading) -> Cell fails Fault {
 }
 
 fn pack(cells: [Cell]) -> List<u8> {
-  var writer = bits.Writer.new()
-  for cell in cells {
-    // The writer takes at most 32 bits at a time.
-    width = cell.field.width
-    if width > 32 { writer.put(cell.bits() >> 32, width - 32) }
-    writer.put(cell.bits(), min(width, 32))
+  proved require every cell in cells { 0 <= cell.bits() < 1 << cell.field.width }
+
+  claim are_packed(cells, result)
+
+  var packer = Packer()
+  for done, cell in cells {
+    invariant packer.size() == start_of(cells, done)
+    invariant every i in 0..done {
+      packer.has(start_of(cells, i), cells[i].field.width, cells[i].bits())
+    }
+
+    packer.put(cell.bits(), cell.field.width)
   }
 
-  writer.finish()
+  packer.finish()
+}
+
+// The data is each cell's bits in turn, and then zeros up to a whole byte.
+spec fn are_packed(cells: [Cell], data: [u8]) -> Bool {
+  ends_at(data, start_of(cells, cells.size)) and every i, cell in cells {
+    number_at(data, start_of(cells, i), cell.field.width) == cell.bits()
+  }
+}
+
+spec fn start_of(cells: [Cell], index: Int) -> Int {
+  require 0 <= index <= cells.size
+
+  cells[..index].sum(cell => cell.field.width)
 }

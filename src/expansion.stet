@@ -6,11 +6,12 @@ must only panic explicitly
 
 import ./code { Code, Repeat, meaning }
 import ./field { Field }
+import ./format { Found, Progress, RepeatedCodes, copies, follow, next_field }
 import ./precision { Changes }
 import ./problem { Problem }
 import ./tables { Tables }
 import ./value { Value }
-import ./widening { Widenings }
+import ./widening { Widenings, after_widenings, declared_width }
 
 // One field of a message. `depth` is how many repeats it's in, and `repetition` is which time
 // around the innermost of them it is, from 0.
@@ -24,14 +25,14 @@ type Level {
   depth: Int = 0,
   repetition: Int = 0,
   last_repetition: Int = 0,
-} where at <= codes.size
+} where at <= codes.size and repetition >= 0
 
 // A repeat's code, and the codes that it repeats.
 type Repeated { code: Code, group: [Code] }
 
 pub type Expansion {
-  tables: read Tables,
-  widenings: Widenings,
+  pub readonly tables: read Tables,
+  pub readonly widenings: Widenings,
   current: Level,
   outer: List<Level> = [],
   changes: Changes = Changes {},
@@ -42,6 +43,33 @@ pub type Expansion {
 }
   claim @current.depth <= @outer.size
   claim every i, level in @outer { level.depth <= i }
+  claim every method {
+    identical(@tables, old @tables) and identical(@widenings, old @widenings)
+  }
+
+// What the stack stands for in the format's rules.
+pub spec fn Expansion.progress(self) -> Progress {
+  Progress {
+    codes: @current.codes[@current.at..],
+    later: @current.repetitions_left() + lists_in(@outer),
+    changes: @changes,
+    awaiting_count: if @awaiting_count is some(repeated) { repeated.as_codes() } else { none },
+    steps_left: @steps_left,
+  }
+}
+
+spec fn Repeated.as_codes(self) -> RepeatedCodes {
+  RepeatedCodes { repeat_code: @code, codes: @group }
+}
+
+spec fn Level.repetitions_left(self) -> List<List<Code>> {
+  copies(@codes, @last_repetition - @repetition)
+}
+
+spec fn lists_in(levels: [Level]) -> List<List<Code>> {
+  level = levels.last() else return []
+  [level.codes[level.at..]] + level.repetitions_left() + lists_in(levels[..levels.size - 1])
+}
 
 pub fn Expansion.new(tables: Tables, codes: [Code], work_limit: Int) -> Expansion fails Problem {
   claim if succeeds { result.steps_left == work_limit }
@@ -57,6 +85,19 @@ pub fn Expansion.next(edit self, previous: Value, room: Int) -> Slot? fails Prob
   claim if succeeds and result is not none { 0 <= @steps_left < old @steps_left }
   claim terminates
 
+  // It follows the format's rules, and refuses just what they do.
+  spec expected = next_field(old @tables, (old self).progress(), previous, room)
+
+  claim if expected fails problem { fails problem }
+  claim if expected returns none { succeeds and result is none }
+  claim if expected returns some(found) {
+    succeeds
+      and result is some(slot)
+      and slot.code == found.code
+      and slot.field == @widenings.apply(found.code, found.field)
+      and @progress() == found.after
+  }
+
   if @awaiting_count.take() is some(repeated) {
     :amount(count) = previous else fail Problem { fault: :bad_count, code: repeated.code }
     @repeat(repeated, count.units, room)
@@ -64,17 +105,35 @@ pub fn Expansion.next(edit self, previous: Value, room: Int) -> Slot? fails Prob
 
   while @next_code() is some(code) {
     decreases max(@steps_left, 0)
+    invariant identical(@tables, old @tables) and identical(@widenings, old @widenings)
+    invariant @awaiting_count is none
+    invariant if expected fails problem { follow(@tables, @progress(), room) fails problem }
+    invariant if expected succeeds { follow(@tables, @progress(), room) == expected }
 
     @take_step(code)
-    match meaning(code) else fail unknown(code) {
-      :element => return @slot(code)
-      :sequence => @enter_sequence(code)
-      :change(change) => @changes.set(change)
-      :widen(_) => fail Problem { fault: :bad_widening, code }
-      :repeat(repeat) => if @begin_repeat(code, repeat, room) is some(count_code) {
-        @take_step(count_code)
-        return @slot(count_code)
-      }
+    if @obey(code, room) is some(field_code) { return @slot(field_code) }
+  }
+
+  none
+}
+
+// Does what one code says. Returns the code of a field, if that has to be read now.
+fn Expansion.obey(edit self, code: Code, room: Int) -> Code? fails Problem {
+  spec expected = (old self).progress().obeying(old @tables, code, room)
+
+  claim if expected fails problem { fails problem }
+  claim if expected succeeds { succeeds and (@progress(), result) == expected }
+  claim @steps_left == old @steps_left or 0 <= @steps_left < old @steps_left
+
+  proof unfold @progress().obeying(@tables, code, room)
+  match meaning(code) else fail unknown(code) {
+    :element => return code
+    :sequence => @enter_sequence(code)
+    :change(change) => @changes.set(change)
+    :widen(_) => fail Problem { fault: :bad_widening, code }
+    :repeat(repeat) => if @begin_repeat(code, repeat, room) is some(count_code) {
+      @take_step(count_code)
+      return count_code
     }
   }
 
@@ -82,8 +141,14 @@ pub fn Expansion.next(edit self, previous: Value, room: Int) -> Slot? fails Prob
 }
 
 fn Expansion.next_code(edit self) -> Code? {
+  spec resumed = (old self).progress().resumed()
+
+  claim result == resumed.codes.first()
+  claim if result is not none { @progress() == resumed.without_codes(1) }
+
   while @current.at >= @current.codes.size {
     decreases (@outer.size, max(@current.last_repetition - @current.repetition, 0))
+    invariant @progress().resumed() == resumed
 
     if @current.repetition < @current.last_repetition {
       @current.at = 0
@@ -111,6 +176,10 @@ fn Expansion.slot(self, code: Code) -> Slot fails Problem {
 
 fn Expansion.enter(edit self, take level: Level) {
   proved require level.depth <= @current.depth + 1
+  proved require level.at == 0
+
+  claim @progress() == (old self).progress()
+    .entering(level.codes, 1 + max(level.last_repetition - level.repetition, 0))
 
   @outer.push(replace(edit @current, level))
 }
@@ -144,6 +213,9 @@ fn Expansion.repeat(edit self, repeated: Repeated, count: Int, room: Int) fails 
   from repeated
 
   claim fails == (count > room or count > old @steps_left)
+  claim if succeeds {
+    @progress() == (old self).progress().repeating(repeated.as_codes(), count, room)
+  }
 
   code = repeated.code
   if count > room { fail Problem { fault: :repeat_beyond_data, code } }

@@ -18,11 +18,21 @@ pub type Change =
 pub data Changes { width: i8 = 0, scale: i8 = 0, decimals: u8 = 0 }
 
 pub fn Changes.set(edit self, change: Change) {
+  claim match change {
+    :width(y) => self == Changes { ..old self, width: @width } and is_difference(y, @width)
+    :scale(y) => self == Changes { ..old self, scale: @scale } and is_difference(y, @scale)
+    :decimals(y) => self == Changes { ..old self, decimals: y }
+  }
+
   match change {
     :width(operand) => @width = difference(operand)
     :scale(operand) => @scale = difference(operand)
     :decimals(operand) => @decimals = operand
   }
+}
+
+spec fn is_difference(operand: Int, added: Int) -> Bool {
+  if operand == 0 { added == 0 } else { added == operand - 128 }
 }
 
 fn difference(operand: u8) -> i8 {

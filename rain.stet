@@ -5,9 +5,10 @@
 must only panic explicitly
 
 import ./src/code { Code }
-import ./src/decoder { Observation, read_fields }
+import ./src/decoder { Observation, as_entries, read_fields }
 import ./src/encoder { Reading, write_fields }
-import ./src/frame
+import ./src/format { entries_in }
+import ./src/frame { codes_in, is_framed }
 import ./src/problem { Problem }
 import ./src/tables { Tables }
 
@@ -20,6 +21,20 @@ pub data Bulletin { codes: List<Code>, observations: List<Observation> }
 // time and the number of observations.
 export fn decode(tables: Tables, message: [u8], work_limit: Int) -> Bulletin fails Problem {
   from tables
+
+  // It gives just what the format's rules give, and refuses just what they do, for the same reason.
+  claim if not is_framed(message) { fails }
+  claim if is_framed(message) and entries_in(tables, message, work_limit) fails problem {
+    fails problem
+  }
+
+  claim if is_framed(message) and entries_in(tables, message, work_limit) returns entries {
+    succeeds and result.codes == codes_in(message) and as_entries(result.observations) == entries
+  }
+
+  claim if succeeds {
+    every each in result.observations { each.is_labeled_from(tables) }
+  }
 
   // A small message can't fill the caller's memory.
   claim if succeeds { result.observations.size <= max(work_limit, 0) }

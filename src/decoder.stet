@@ -5,6 +5,7 @@ must only panic explicitly
 import cursor/bits
 import ./code { Code }
 import ./expansion { Expansion, Slot }
+import ./format { Entry, entries_from, entries_of }
 import ./problem { Problem }
 import ./tables { Tables }
 import ./value { Value }
@@ -21,14 +22,44 @@ pub data Observation {
   repetition: Int = 0,
 }
 
+pub spec fn as_entries(observations: [Observation]) -> List<Entry> {
+  observations.map(each => Entry { code: each.code, value: each.value })
+}
+
+pub spec fn Observation.is_labeled_from(self, tables: Tables) -> Bool {
+  tables.element(@code) is some(element) and @name == element.name and @unit == element.unit
+}
+
 pub fn read_fields(tables: Tables, codes: [Code], data: [u8], work_limit: Int) -> List<Observation>
     fails Problem {
   from tables
+
+  spec expected = entries_of(tables, codes, data, work_limit)
+
+  claim if expected fails problem { fails problem }
+  claim if expected succeeds { succeeds and as_entries(result) == expected }
+  claim if succeeds {
+    every each in result { each.is_labeled_from(tables) }
+  }
+
+  claim if succeeds {
+    result.size <= max(work_limit, 0) and result.size <= 8 * data.size
+  }
 
   var expansion = Expansion.new(tables, codes, work_limit)
   var reader = bits.reader(data), observations = List<Observation>()
   var value = Value.missing
   while expansion.next(value, reader.remaining()) is some(slot) {
+    spec rest = entries_from(tables, codes, data, expansion.progress(), value, reader.position)
+
+    invariant expansion.is_for(tables, codes)
+    invariant reader.remaining() == 8 * data.size - reader.position
+    invariant if rest fails problem { expected fails problem }
+    invariant if rest succeeds { expected == as_entries(observations) + rest }
+    invariant every each in observations { each.is_labeled_from(tables) }
+    invariant observations.size <= reader.position
+    invariant observations.size + max(expansion.steps_left, 0) <= max(work_limit, 0)
+
     Slot { code, field, depth, repetition } = slot
     stored = reader.unsigned(field.width) catch _ { fail Problem { fault: :data_ends_early, code } }
 
@@ -45,6 +76,8 @@ pub fn read_fields(tables: Tables, codes: [Code], data: [u8], work_limit: Int) -
   }
 
   // Data that's left over usually means that the writer had other tables.
-  if reader.remaining() >= 8 or reader.align() != 0 { fail Problem { fault: :data_left_over } }
+  left_over = reader.remaining()
+  is_padding = left_over < 8 and (reader.unsigned(left_over) catch _ { never }) == 0
+  if not is_padding { fail Problem { fault: :data_left_over } }
   observations
 }

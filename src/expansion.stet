@@ -6,12 +6,12 @@ must only panic explicitly
 
 import ./code { Code, Repeat, meaning }
 import ./field { Field }
-import ./format { Found, Progress, RepeatedCodes, copies, follow, next_field }
+import ./format { Found, Progress, RepeatedCodes, copies, follow, next_field, start }
 import ./precision { Changes }
 import ./problem { Problem }
 import ./tables { Tables }
 import ./value { Value }
-import ./widening { Widenings, after_widenings, declared_width }
+import ./widening { Widenings, declared_width }
 
 // One field of a message. `depth` is how many repeats it's in, and `repetition` is which time
 // around the innermost of them it is, from 0.
@@ -47,6 +47,12 @@ pub type Expansion {
     identical(@tables, old @tables) and identical(@widenings, old @widenings)
   }
 
+// Whether it has these tables, and the widenings that these codes begin with.
+pub spec fn Expansion.is_for(self, tables: Tables, codes: [Code]) -> Bool {
+  identical(@tables, tables)
+    and every code: Code { @widenings.least_width(code) == declared_width(codes, code) }
+}
+
 // What the stack stands for in the format's rules.
 pub spec fn Expansion.progress(self) -> Progress {
   Progress {
@@ -74,6 +80,12 @@ spec fn lists_in(levels: [Level]) -> List<List<Code>> {
 pub fn Expansion.new(tables: Tables, codes: [Code], work_limit: Int) -> Expansion fails Problem {
   claim if succeeds { result.steps_left == work_limit }
 
+  spec expected = start(tables, codes, work_limit)
+
+  claim if expected fails problem { fails problem }
+  claim if expected succeeds { succeeds and result.progress() == expected }
+  claim if succeeds { expected succeeds and result.is_for(tables, codes) }
+
   (widenings, rest) = Widenings.read(tables, codes)
   tables.check(rest)
   Expansion { tables, widenings, current: Level { codes: rest }, steps_left: work_limit }
@@ -83,6 +95,7 @@ pub fn Expansion.new(tables: Tables, codes: [Code], work_limit: Int) -> Expansio
 // which may be a repeat's count, and `room` is the most fields that the remaining data could hold.
 pub fn Expansion.next(edit self, previous: Value, room: Int) -> Slot? fails Problem {
   claim if succeeds and result is not none { 0 <= @steps_left < old @steps_left }
+  claim if succeeds and result is some(slot) { @tables.element(slot.code) is not none }
   claim terminates
 
   // It follows the format's rules, and refuses just what they do.

@@ -1,12 +1,71 @@
-// The rules for expanding a message's codes, as README.md gives them. They're only for claims, so
-// they're written to be plain: a repeat just makes copies of its group.
+// The rules for reading a message, as README.md gives them. They're only for claims, so they're
+// written to be plain: a repeat just makes copies of its group.
 
+import cursor/bits { number_at }
 import ./code { Code, meaning }
 import ./field { Field }
+import ./frame { codes_in, data_in, is_framed }
+import ./packing { ends_at }
 import ./precision { Changes }
 import ./problem { Problem }
 import ./tables { Tables }
 import ./value { Value }
+import ./widening { after_widenings, declared_width }
+
+// ## Reading the data
+
+pub spec data Entry { code: Code, value: Value }
+
+// The code and the value of each field in a message, or else the reason for refusing it.
+pub spec fn entries_in(tables: Tables, message: [u8], work_limit: Int) -> List<Entry>
+    fails Problem {
+  require is_framed(message)
+
+  entries_of(tables, codes_in(message), data_in(message), work_limit)
+}
+
+pub spec fn entries_of(tables: Tables, codes: [Code], data: [u8], work_limit: Int) -> List<Entry>
+    fails Problem {
+  entries_from(tables, codes, data, start(tables, codes, work_limit), :missing, 0)
+}
+
+// The entries that are left after `at` bits. `previous` is the value of the field before.
+pub spec fn entries_from(
+  tables: Tables,
+  codes: [Code],
+  data: [u8],
+  progress: Progress,
+  previous: Value,
+  at: Int,
+) -> List<Entry> fails Problem {
+  decreases max(8 * data.size - at, 0)
+
+  // A repetition takes at least one bit, so a count can't be more than the bits that are left.
+  bits_left = 8 * data.size - at
+  found = next_field(tables, progress, previous, bits_left) else {
+    if not ends_at(data, at) { fail Problem { fault: :data_left_over } }
+    return []
+  }
+
+  field = found.widened(codes)
+  if field.width > bits_left { fail Problem { fault: :data_ends_early, code: found.code } }
+  proof number_fits(data, at, field.width)
+  value = field.value_of(number_at(data, at, field.width))
+  [Entry { code: found.code, value }]
+    + entries_from(tables, codes, data, found.after, value, at + field.width)
+}
+
+// The field at the width that the message declares. `start` has refused any that's over 56.
+pub spec fn Found.widened(self, codes: [Code]) -> Field {
+  Field { ..@field, width: max(@field.width, min(declared_width(codes, @code), 56)) }
+}
+
+proof fn number_fits(data: [u8], at: Int, width: Int) {
+  require width >= 0
+  claim number_at(data, at, width) < 1 << width
+}
+
+// ## Expanding the codes
 
 // How far the codes have been followed.
 pub spec data Progress {
@@ -23,6 +82,12 @@ pub spec data RepeatedCodes { repeat_code: Code, codes: List<Code> }
 
 // A field as it is before any widening, and how far the codes have been followed after it.
 pub spec data Found { code: Code, field: Field, after: Progress }
+
+pub spec fn start(tables: Tables, codes: [Code], work_limit: Int) -> Progress fails Problem {
+  rest = after_widenings(tables, codes)
+  tables.check(rest)
+  Progress { codes: rest, steps_left: work_limit }
+}
 
 // The next field, or none after the last. `previous` is the value of the field before, and `room`
 // is the most that a repeat's count may be.
@@ -68,10 +133,10 @@ pub spec fn Progress.obeying(self, tables: Tables, code: Code, room: Int) -> (Pr
     }
     :widen(_) => fail Problem { fault: :bad_widening, code }
     :repeat(repeat) => {
-      start = if repeat.times == 0 { 1 } else { 0 }
-      end = start + repeat.span
+      first = if repeat.times == 0 { 1 } else { 0 }
+      end = first + repeat.span
       if end > @codes.size { fail Problem { fault: :group_cut_short, code } }
-      repeated = RepeatedCodes { repeat_code: code, codes: @codes[start..end] }
+      repeated = RepeatedCodes { repeat_code: code, codes: @codes[first..end] }
       after = @without_codes(end)
       if repeat.times > 0 { return (after.repeating(repeated, repeat.times, room), none) }
 

@@ -27,6 +27,8 @@ pub spec fn declared_width(codes: [Code], element: Code) -> Int {
 
 // The codes after those pairs, each of which needs a possible width and a known element.
 pub spec fn after_widenings(tables: Tables, codes: [Code]) -> [Code] fails Problem {
+  claim if succeeds { result.size <= codes.size }
+
   if not starts_with_pair(codes) { return codes }
   if not 1 <= codes[0] % 1000 <= 56 { fail Problem { fault: :bad_widening, code: codes[0] } }
   if tables.element(codes[1]) is none { fail Problem { fault: :unknown_code, code: codes[1] } }

@@ -6,6 +6,7 @@ import cursor/bits { number_at }
 import ./code { Code }
 import ./expansion { Expansion, Slot }
 import ./field { Field, Stored, Width, all_ones, is_same, width_needed }
+import ./format { Progress, next_field, start }
 import ./packing { Packer, ends_at }
 import ./problem { Fault, Problem }
 import ./tables { Tables }
@@ -16,6 +17,41 @@ import ./widening { Widenings }
 // can't shift the others into the wrong fields.
 pub data Reading { code: Code, value: Value }
 
+// The rule for which readings can be written: there's one for each field that the codes expand to,
+// and each can be stored exactly. This gives them in their fields, before the writer widens any.
+pub spec fn cells_for(
+  tables: Tables,
+  codes: [Code],
+  readings: [Reading],
+  work_limit: Int,
+) -> List<Cell> fails Problem {
+  cells_from(tables, codes, readings, start(tables, codes, work_limit), :missing)
+}
+
+spec fn cells_from(
+  tables: Tables,
+  codes: [Code],
+  readings: [Reading],
+  progress: Progress,
+  previous: Value,
+) -> List<Cell> fails Problem {
+  decreases readings.size
+  claim if succeeds { result.size == readings.size }
+
+  // A repetition takes at least one reading, so a count can't be more than those that are left.
+  found = next_field(tables, progress, previous, readings.size) else {
+    if not readings.is_empty() { fail Problem { fault: :too_many_readings } }
+    return []
+  }
+
+  reading = readings.first() else fail Problem { fault: :too_few_readings }
+  if reading.code != found.code { fail Problem { fault: :wrong_code } }
+  field = found.widened(codes)
+  stored = field.stored_for(reading.value) catch fault { fail Problem { fault } }
+  cell = Cell { code: found.code, field, stored }
+  [cell] + cells_from(tables, codes, readings[1..], found.after, cell.value())
+}
+
 // Returns the codes that have to come before the given ones to widen fields, and the data.
 pub fn write_fields(
   tables: Tables,
@@ -23,6 +59,11 @@ pub fn write_fields(
   readings: [Reading],
   work_limit: Int,
 ) -> (List<Code>, List<u8>) fails Problem {
+  spec expected = cells_for(tables, codes, readings, work_limit)
+
+  claim if expected fails problem { fails refusal and refusal.fault == problem.fault }
+  claim if expected succeeds { succeeds }
+
   layout = lay_out(tables, codes, readings, work_limit)
   (layout.widenings.codes(), pack(layout.cells))
 }
@@ -36,6 +77,11 @@ fn lay_out(tables: Tables, codes: [Code], readings: [Reading], work_limit: Int) 
   claim if succeeds {
     every i, cell in result.cells { cell.reads_back_as(readings[i]) }
   }
+
+  spec expected = cells_for(tables, codes, readings, work_limit)
+
+  claim if expected fails problem { fails refusal and refusal.fault == problem.fault }
+  claim if expected succeeds { succeeds }
 
   var cells = place(tables, codes, readings, work_limit)
   widenings = widenings_for(cells)
@@ -58,7 +104,7 @@ fn widenings_for(cells: [Cell]) -> Widenings {
 }
 
 // A reading in its field. `stored` is none if the reading is missing.
-data Cell { code: Code, field: Field, stored: Stored? }
+pub data Cell { code: Code, field: Field, stored: Stored? }
 
 fn Cell.bits(self) -> Int { @stored else all_ones(@field.width) }
 
@@ -85,12 +131,28 @@ fn place(tables: Tables, codes: [Code], readings: [Reading], work_limit: Int) ->
     fails Problem {
   claim if succeeds { result.size == readings.size }
   claim if succeeds {
-    every i, cell in result { cell.holds(readings[i]) }
+    every i, cell in result {
+      cell.holds(readings[i]) and tables.element(cell.code) is not none
+    }
   }
+
+  spec expected = cells_for(tables, codes, readings, work_limit)
+
+  claim if expected fails problem { fails refusal and refusal.fault == problem.fault }
+  claim if expected succeeds { succeeds and result == expected }
 
   var expansion = Expansion.new(tables, codes, work_limit)
   var cells = List<Cell>(), previous = Value.missing
   for index, reading in readings {
+    spec rest = cells_from(tables, codes, readings[index..], expansion.progress(), previous)
+
+    invariant expansion.is_for(tables, codes) and cells.size == index
+    invariant if rest fails problem { expected fails problem }
+    invariant if rest succeeds { expected == cells + rest }
+    invariant every i, cell in cells {
+      cell.holds(readings[i]) and tables.element(cell.code) is not none
+    }
+
     slot = expansion.next(previous, readings.size - index)
       else fail Problem { fault: :too_many_readings, reading: index }
     cell = fill(slot, reading) catch fault {

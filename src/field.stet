@@ -60,6 +60,11 @@ pub fn Field.stored_for(self, value: Value) -> Stored? fails Fault {
   claim if succeeds { (result is none) == (value is :missing) }
   claim if succeeds and result is some(stored) { is_same(value, @real_value_of(stored)) }
 
+  // A value is only refused if no number stands for it.
+  claim if fails {
+    every stored: Stored { not is_same(value, @real_value_of(stored)) }
+  }
+
   // Missing can always be written, and so can a trace of rain and any real rainfall at its scale.
   claim if value is :missing or (value is :trace and @kind is :rainfall) { succeeds }
   claim if value is :amount(rain) and @kind is :rainfall and rain.scale == @scale {

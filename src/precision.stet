@@ -3,7 +3,7 @@
 must not panic
 
 import ./field { Field, Reference, Scale, Width }
-import ./value { ten_to }
+import ./value { ten_to, ten_to_grows }
 
 // An instruction replaces the last one of its kind, and 0 cancels that. The kinds add up.
 pub type Change =
@@ -103,9 +103,4 @@ proof fn decimals_fit_in_bits(decimals: Int) {
     prove 1 << (bits + 10) == 1024 * (1 << bits)
     prove ten_to(decimals) == 1000 * ten_to(decimals - 3) by { unfold ten_to(decimals) 3 }
   }
-}
-
-proof fn ten_to_grows(low: Int, high: Int) {
-  require low <= high
-  claim ten_to(low) <= ten_to(high)
 }

@@ -17,6 +17,16 @@ pub spec fn ten_to(power: Int) -> Int {
   if power <= 0 { 1 } else { 10 * ten_to(power - 1) }
 }
 
+pub proof fn ten_to_grows(low: Int, high: Int) {
+  require low <= high
+  claim ten_to(low) <= ten_to(high)
+}
+
+proof fn ten_to_adds(a: Int, b: Int) {
+  require a >= 0, b >= 0
+  claim ten_to(a + b) == ten_to(a) * ten_to(b)
+}
+
 // Whether `units` at `scale` is exactly the same number as the amount.
 pub spec fn Amount.equals(self, units: Int, scale: Int) -> Bool {
   if @scale <= scale {
@@ -30,12 +40,17 @@ pub spec fn Amount.equals(self, units: Int, scale: Int) -> Bool {
 export fn Amount.units_at(self, scale: i8) -> Int fails Inexact {
   claim if succeeds { @equals(result, scale) }
   claim if scale == @scale { succeeds }
+  claim if fails {
+    every exact: Int { not @equals(exact, scale) }
+  }
+
   claim terminates
 
   var units = @units
   for done in 0..Int(scale) - @scale {
     invariant units == @units * ten_to(done)
 
+    proof ten_to_grows(done + 1, scale - @scale)
     units = units.checked_mul(10) else fail :overflows
   }
 
@@ -45,6 +60,7 @@ export fn Amount.units_at(self, scale: i8) -> Int fails Inexact {
     // Only zeros have been dropped so far.
     invariant @units == units * ten_to(done)
 
+    proof ten_to_adds(done, @scale - scale - done)
     if units % 10 != 0 { fail :loses_digits }
     units /= 10
   }

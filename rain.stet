@@ -6,7 +6,7 @@ must only panic explicitly
 
 import ./src/code { Code }
 import ./src/decoder { Observation, as_entries, read_fields }
-import ./src/encoder { Reading, cells_for, write_fields }
+import ./src/encoder { Reading, are_same, cells_for, write_fields }
 import ./src/format { entries_in }
 import ./src/frame { codes_in, is_framed }
 import ./src/problem { Problem }
@@ -57,6 +57,17 @@ export fn decode(tables: Tables, message: [u8], work_limit: Int) -> Bulletin fai
 // It takes as many steps of the work limit as decoding the message will.
 export fn encode(tables: Tables, codes: [Code], readings: [Reading], work_limit: Int) -> List<u8>
     fails Problem {
+  // Decoding the message gives every reading back: missing as missing, a trace as a trace, and a
+  // number as exactly that number.
+  claim if succeeds {
+    are_same(readings, as_entries(decode(tables, result, work_limit).observations))
+  }
+
+  // So would any other reader that follows the format's rules.
+  claim if succeeds {
+    is_framed(result) and are_same(readings, entries_in(tables, result, work_limit))
+  }
+
   // It refuses readings that don't suit their fields, and otherwise only what a frame can't hold.
   claim if cells_for(tables, codes, readings, work_limit) fails problem {
     fails refusal and refusal.fault == problem.fault

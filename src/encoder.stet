@@ -2,20 +2,31 @@
 
 must only panic explicitly
 
+part proofs/encoder
+
 import cursor/bits { number_at }
 import ./code { Code }
 import ./expansion { Expansion, Slot }
 import ./field { Field, Stored, Width, all_ones, is_same, width_needed }
-import ./format { Progress, next_field, start }
+import ./format {
+  Entry, Progress, entries_from, entries_of, more_room_changes_nothing, next_field, start,
+}
 import ./packing { Packer, ends_at }
 import ./problem { Fault, Problem }
 import ./tables { Tables }
 import ./value { Value }
-import ./widening { Widenings }
+import ./widening { Widenings, declared_width, widenings_read_back }
 
 // A value to write. Its code has to be that of the next field, so that a reading that's left out
 // can't shift the others into the wrong fields.
 pub data Reading { code: Code, value: Value }
+
+// Whether a reader has found these readings, in order.
+pub spec fn are_same(readings: [Reading], entries: [Entry]) -> Bool {
+  entries.size == readings.size and every i, entry in entries {
+    entry.code == readings[i].code and is_same(readings[i].value, entry.value)
+  }
+}
 
 // The rule for which readings can be written: there's one for each field that the codes expand to,
 // and each can be stored exactly. This gives them in their fields, before the writer widens any.
@@ -63,12 +74,24 @@ pub fn write_fields(
 
   claim if expected fails problem { fails refusal and refusal.fault == problem.fault }
   claim if expected succeeds { succeeds }
+  claim if succeeds {
+    are_same(readings, entries_of(tables, result.0 + codes, result.1, work_limit))
+  }
 
   layout = lay_out(tables, codes, readings, work_limit)
-  (layout.widenings.codes(), pack(layout.cells))
+  (pairs, data) = (layout.widenings.codes(), pack(layout.cells))
+  proof layout_reads_back(tables, codes, readings, work_limit, layout, pairs, data)
+  (pairs, data)
 }
 
 data Layout { widenings: Widenings, cells: List<Cell> }
+
+// Whether it has these cells, with its widenings applied.
+spec fn Layout.widens(self, cells: [Cell]) -> Bool {
+  @cells.size == cells.size and every i, cell in cells {
+    @cells[i] == Cell { ..cell, field: @widenings.apply(cell.code, cell.field) }
+  }
+}
 
 // Works out the field and the bits of each reading.
 fn lay_out(tables: Tables, codes: [Code], readings: [Reading], work_limit: Int) -> Layout
@@ -81,7 +104,11 @@ fn lay_out(tables: Tables, codes: [Code], readings: [Reading], work_limit: Int) 
   spec expected = cells_for(tables, codes, readings, work_limit)
 
   claim if expected fails problem { fails refusal and refusal.fault == problem.fault }
-  claim if expected succeeds { succeeds }
+  claim if expected succeeds { succeeds and result.widens(expected) }
+  claim if succeeds { result.widenings.are_for(tables) }
+  claim if succeeds {
+    every cell in result.cells { cell.width_needed() <= cell.field.width }
+  }
 
   var cells = place(tables, codes, readings, work_limit)
   widenings = widenings_for(cells)
@@ -93,6 +120,17 @@ fn lay_out(tables: Tables, codes: [Code], readings: [Reading], work_limit: Int) 
 fn widenings_for(cells: [Cell]) -> Widenings {
   claim every cell in cells {
     cell.width_needed() <= max(cell.field.width, result.least_width(cell.code))
+  }
+
+  // An element is only widened for a cell that needs it, and no further than that needs.
+  claim every code: Code {
+    if result.has(code) {
+      any cell in cells {
+        cell.code == code
+          and cell.field.width < cell.width_needed()
+          and cell.width_needed() == result.least_width(code)
+      }
+    }
   }
 
   var widenings = Widenings()

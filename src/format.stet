@@ -193,3 +193,41 @@ pub spec fn Progress.entering(self, codes: [Code], times: Int) -> Progress {
 pub spec fn copies(codes: [Code], count: Int) -> List<List<Code>> {
   if count <= 0 { [] } else { [codes] + copies(codes, count - 1) }
 }
+
+pub proof fn more_room_changes_nothing(
+  tables: Tables,
+  progress: Progress,
+  previous: Value,
+  room: Int,
+  more: Int,
+) {
+  require room <= more, next_field(tables, progress, previous, room) succeeds
+
+  claim next_field(tables, progress, previous, more) == next_field(tables, progress, previous, room)
+
+  if progress.awaiting_count is some(repeated) and previous is :amount(count) {
+    counted = Progress { ..progress, awaiting_count: none }
+    follows_in_more_room(tables, counted.repeating(repeated, count.units, room), room, more)
+  } else {
+    follows_in_more_room(tables, progress, room, more)
+  }
+}
+
+proof fn follows_in_more_room(tables: Tables, progress: Progress, room: Int, more: Int) {
+  require room <= more, follow(tables, progress, room) succeeds
+  decreases max(progress.steps_left, 0)
+
+  claim follow(tables, progress, more) == follow(tables, progress, room)
+
+  resumed = progress.resumed()
+  if resumed.codes.first() is some(code) {
+    stepped = resumed.without_codes(1).after_step(code)
+    prove stepped.obeying(tables, code, more) == stepped.obeying(tables, code, room) by {
+      unfold stepped.obeying(tables, code, more)
+      unfold stepped.obeying(tables, code, room)
+    }
+
+    (after, field_code) = stepped.obeying(tables, code, room)
+    if field_code is none { follows_in_more_room(tables, after, room, more) }
+  }
+}

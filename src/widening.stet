@@ -86,6 +86,12 @@ pub spec fn Widenings.are_written_as(self, codes: [Code]) -> Bool {
 
 pub spec fn Widenings.has(self, code: Code) -> Bool { @least_widths.has(code) }
 
+pub spec fn Widenings.are_for(self, tables: Tables) -> Bool {
+  every code: Code {
+    if @has(code) { tables.element(code) is not none }
+  }
+}
+
 // Putting widenings before any codes adds their widths to those that the codes declare, and changes
 // nothing else.
 pub proof fn widenings_read_back(
@@ -95,9 +101,7 @@ pub proof fn widenings_read_back(
   codes: [Code],
 ) {
   require widenings.are_written_as(pairs), after_widenings(tables, codes) succeeds
-  require every code: Code {
-    if widenings.has(code) { tables.element(code) is not none }
-  }
+  require widenings.are_for(tables)
 
   claim after_widenings(tables, pairs + codes) == after_widenings(tables, codes)
   claim every code: Code {

@@ -9,9 +9,7 @@ proof fn last_pairs_read_back(
   skipped: Int,
 ) {
   require widenings.are_written_as(pairs), after_widenings(tables, codes) succeeds
-  require every code: Code {
-    if widenings.has(code) { tables.element(code) is not none }
-  }
+  require widenings.are_for(tables)
 
   require 0 <= skipped <= widenings.least_widths.size
   decreases widenings.least_widths.size - skipped

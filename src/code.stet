@@ -17,6 +17,21 @@ pub type Meaning = element | repeat(Repeat) | change(Change) | widen(u8) | seque
 
 // Returns none for a code that this format doesn't have.
 pub fn meaning(code: Code) -> Meaning? {
+  // The format's rules call this too, so it's held to README.md's table of codes.
+  claim match result {
+    some(:element) => code < 100_000
+    some(:repeat(repeat)) =>
+      repeat.span < 100 and code == 100_000 + 1000 * repeat.span + repeat.times
+    some(:change(:width(y))) => code == 201_000 + y
+    some(:change(:scale(y))) => code == 202_000 + y
+    some(:change(:decimals(y))) => code == 207_000 + y
+    some(:widen(y)) => code == 210_000 + y
+    some(:sequence) => 300_000 <= code < 400_000
+    none => code >= 400_000
+      or (100_000 <= code < 300_000 and code % 1000 > 255)
+      or (200_000 <= code < 300_000 and code / 1000 is not 201 | 202 | 207 | 210)
+  }
+
   match family(code) {
     0 => :element
     1 => :repeat(Repeat { span: x_part(code), times: try y_part(code) })
@@ -47,6 +62,7 @@ fn y_part(code: Code) -> u8? { u8.of(code % 1000) }
 // Returns the code's 16 bits, or none if one of its parts is too large.
 pub fn to_bits(code: Code) -> u16? {
   claim if result is some(bits) { from_bits(bits) == code }
+  claim (result is not none) == (code < 400_000 and code / 1000 % 100 <= 63 and code % 1000 <= 255)
 
   if family(code) > 3 or x_part(code) > 63 { return none }
   u16(family(code) * 16_384 + x_part(code) * 256 + try y_part(code))

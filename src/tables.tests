@@ -18,20 +18,33 @@ fn fault_in(contents: [u8]) -> Fault? {
 }
 
 test fault_in {
-  ""                                   => none
-  "013011,rainfall,Rain,mm,1,0,56"     => none
-  "013011,rainfall,Rain,mm,1,0"        => :bad_row
-  "013011,drizzle,Rain,mm,1,0,14"      => :bad_row
-  "013011,rainfall,\"Rain,mm,1,0,14"   => :bad_row
-  "13011,rainfall,Rain,mm,1,0,14"      => :bad_code
-  "113011,rainfall,Rain,mm,1,0,14"     => :bad_code
-  "013011,rainfall,Rain,mm,1,0,0"      => :bad_element
-  "013011,rainfall,Rain,mm,1,0,57"     => :bad_element
-  "013011,rainfall,Rain,mm,19,0,14"    => :bad_element
-  "013011,rainfall,Rain,mm,1,-1,14"    => :bad_element
-  "012101,measure,T,C,1,2147483648,14" => :bad_element
-  "001001,identifier,Station,,1,0,8"   => :bad_element
-  "031001,count,Count,,0,1,8"          => :bad_element
+  ""                                    => none
+  "013011,rainfall,Rain,mm,1,0,56"      => none
+  "013011,rainfall,Rain,mm,1,0"         => :bad_row
+  "013011,drizzle,Rain,mm,1,0,14"       => :bad_row
+  "013011,rainfall,\"Rain,mm,1,0,14"    => :bad_row
+  "13011,rainfall,Rain,mm,1,0,14"       => :bad_code
+  "113011,rainfall,Rain,mm,1,0,14"      => :bad_code
+  "013011,rainfall,Rain,mm,1,0,0"       => :bad_element
+  "013011,rainfall,Rain,mm,1,0,57"      => :bad_element
+  "013011,rainfall,Rain,mm,19,0,14"     => :bad_element
+  "013011,rainfall,Rain,mm,1,-1,14"     => :bad_element
+  "012101,measure,T,C,1,2147483648,14"  => :bad_element
+  "012101,measure,T,C,-19,0,14"         => :bad_element
+  "012101,measure,T,C,257,0,14"         => :bad_element
+  "012101,measure,T,C,1,-2147483649,14" => :bad_element
+  "012101,measure,T,C,1,0.5,14"         => :bad_element
+  "013011,rainfall,Rain,mm,1,1,14"      => :bad_element
+  "013011,rainfall,Rain,mm,1,0,14,14"   => :bad_row
+  "031001,count,Count,,1,0,8"           => :bad_element
+  "001001,identifier,Station,,1,0,8"    => :bad_element
+  "031001,count,Count,,0,1,8"           => :bad_element
+}
+
+test "an element is read as it's written" (scale: Scale, reference: i32, width: Width) {
+  tables = Tables.parse("012101,measure,Temperature,K,{scale},{reference},{width}")
+  field = Field { kind: :measure, scale, reference, width }
+  expect tables.element(12_101) == Element { name: "Temperature", unit: "K", field }
 }
 
 test "a table in Latin-1 is refused" {
@@ -120,6 +133,40 @@ test fault_in_codes {
   [100_002]                          => :group_without_fields
   [101_000, 31_001, 301_004]         => :group_without_fields
   [101_000, 31_001, 13_012]          => :unknown_code
+}
+
+// A recursive version of the rules for repeats, which looks at each group as a list of its own.
+fn has_good_repeats(codes: [Code]) -> Bool {
+  [first, ..] = codes else return true
+  if first / 100_000 != 1 { return has_good_repeats(codes[1..]) }
+
+  has_count = first % 1000 == 0
+  if has_count and codes.get(1) != samples.count { return false }
+  start = if has_count { 2 } else { 1 }
+  group = codes.slice(start, start + first / 1000 % 100) else return false
+  group.any(code => code is 13_011 | 31_001 | 301_001)
+    and has_good_repeats(group)
+    and has_good_repeats(codes[start + group.size..])
+}
+
+// The proofs take `check` as it is, so it's tried on every short list.
+test "a list is accepted exactly when each repeat has a whole group with a field" {
+  tables = samples.sample_tables()
+  choices: List<Code> = [
+    13_011, 31_001, 201_129, 301_001, 301_004, 100_002, 101_002, 102_002, 103_002, 101_000, 103_000,
+  ]
+  size = each(0..=5)
+  for number in 0..choices.size.pow(size) {
+    codes = List.filled_by(size, at => choices[number / choices.size.pow(at) % choices.size])
+    if has_good_repeats(codes) {
+      expect tables.check(codes) succeeds
+    } else {
+      expect tables.check(codes) fails Problem {
+        fault: :group_cut_short | :group_without_fields | :count_code_expected,
+        ..,
+      }
+    }
+  }
 }
 
 test "a circle is refused even inside a group that might never be repeated" {

@@ -70,6 +70,11 @@ export fn Amount.units_at(self, scale: i8) -> Int fails Inexact {
 
 // Returns "missing", "trace", or the number with all of its decimals, such as "12.50".
 export fn Value.text(self) -> Text {
+  claim (result == "missing") == (self is :missing)
+  claim (result == "trace") == (self is :trace)
+  claim never panics
+  claim terminates
+
   match self {
     :missing => "missing"
     :trace => "trace"
@@ -90,6 +95,11 @@ fn Amount.text(self) -> Text {
 // Reads "missing", "trace" or a number such as "-3.25". Returns none for any other text, and for a
 // number with more digits than an Amount holds.
 export fn Value.parse(text: [u8]) -> Value? {
+  claim (result is some(:missing)) == (text == "missing".bytes)
+  claim (result is some(:trace)) == (text == "trace".bytes)
+  claim never panics
+  claim terminates
+
   if text == "missing".bytes { return :missing }
   if text == "trace".bytes { return :trace }
 

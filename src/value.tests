@@ -40,3 +40,14 @@ test "a value's text reads back" (value: Value) {
   if value is :amount(number) and number.scale < 0 { return }  // Its text has scale 0.
   expect Value.parse(value.text()) == value
 }
+
+test "a number at a negative scale reads back at scale 0, or not at all" (units: Int, zeros: u8) {
+  number = Amount { units, scale: i8(-Int(zeros % 20)) }
+  text = Value.amount(number).text()
+  whole = number.units_at(0) catch _ {
+    expect Value.parse(text) is none
+    return
+  }
+
+  expect Value.parse(text) == amount(whole, 0)
+}

@@ -124,7 +124,15 @@ static bool write_report(const rain_Tables *tables, const char *path) {
   char *line = NULL;
   size_t capacity = 0;
   bool is_ok = true;
-  for (size_t number = 1; is_ok && getline(&line, &capacity, report) >= 0; number++) {
+  ssize_t size;
+  for (size_t number = 1; is_ok && (size = getline(&line, &capacity, report)) >= 0; number++) {
+    // C's strings end at a zero byte, which would cut a number short.
+    if (memchr(line, 0, (size_t)size)) {
+      fprintf(stderr, "rainjob: %s: line %zu has a zero byte\n", path, number);
+      is_ok = false;
+      break;
+    }
+
     line[strcspn(line, "#")] = 0;
     char *first = strtok(line, blanks);
     if (!first) continue;

@@ -42,6 +42,11 @@ test ! -s output
 printf 'bulletin 013011\n013011 1,5\n' > comma.txt
 refused "comma.txt: line 2 isn't a bulletin's codes or one of its readings" write tables.csv comma.txt
 
+# This isn't 68 mm.
+printf 'bulletin 013011\n013011 68\000.8\n' > zero.txt
+refused 'zero.txt: line 2 has a zero byte' write tables.csv zero.txt
+test ! -s output
+
 printf '301001,sequence,A,301002\n301002,sequence,B,301001\n' > circular.csv
 refused 'circular.csv: code 301001: the sequence contains itself' show circular.csv february.rain
 

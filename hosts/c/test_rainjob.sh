@@ -62,6 +62,23 @@ diff shown.txt output
 head -c 70 february.rain > cut.rain
 refused 'cut.rain: stopped at byte 54: the message is cut short' show tables.csv cut.rain
 
+# Whichever byte of a file is damaged, the job either succeeds quietly or says why it can't. A
+# sanitizer also exits with 1, so only the job's own complaints are allowed.
+survives() {
+  status=0
+  "$rainjob" "$@" > output 2> errors || status=$?
+  if test -s errors; then test "$status" = 1; else test "$status" = 0; fi
+  if grep -v '^rainjob: ' errors; then exit 1; fi
+}
+
+for at in $(seq "$(wc -c < february.rain)"); do
+  for byte in '\000' '\377'; do
+    { head -c "$((at - 1))" february.rain; printf "$byte"; tail -c "+$((at + 1))" february.rain; } > damaged.rain
+    survives show tables.csv damaged.rain
+    survives stats tables.csv damaged.rain
+  done
+done
+
 # The 21st code that the first message follows is its third rainfall.
 (
   export WORK_LIMIT=20

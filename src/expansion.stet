@@ -118,7 +118,6 @@ pub fn Expansion.next(edit self, previous: Value, room: Int) -> Slot? fails Prob
 
   while @next_code() is some(code) {
     decreases max(@steps_left, 0)
-    invariant identical(@tables, old @tables) and identical(@widenings, old @widenings)
     invariant @awaiting_count is none
     invariant if expected fails problem { follow(@tables, @progress(), room) fails problem }
     invariant if expected succeeds { follow(@tables, @progress(), room) == expected }
@@ -138,7 +137,6 @@ fn Expansion.obey(edit self, code: Code, room: Int) -> Code? fails Problem {
   claim if expected succeeds { succeeds and (@progress(), result) == expected }
   claim @steps_left == old @steps_left or 0 <= @steps_left < old @steps_left
 
-  proof unfold @progress().obeying(@tables, code, room)
   match meaning(code) else fail unknown(code) {
     :element => return code
     :sequence => @enter_sequence(code)

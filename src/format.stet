@@ -222,11 +222,6 @@ proof fn follows_in_more_room(tables: Tables, progress: Progress, room: Int, mor
   resumed = progress.resumed()
   if resumed.codes.first() is some(code) {
     stepped = resumed.without_codes(1).after_step(code)
-    prove stepped.obeying(tables, code, more) == stepped.obeying(tables, code, room) by {
-      unfold stepped.obeying(tables, code, more)
-      unfold stepped.obeying(tables, code, room)
-    }
-
     (after, field_code) = stepped.obeying(tables, code, room)
     if field_code is none { follows_in_more_room(tables, after, room, more) }
   }

@@ -78,10 +78,8 @@ pub fn unwrap(message: [u8]) -> Frame fails Problem {
   data = message.slice(data_start, message.size - 4) else fail Problem { fault: :bad_size }
 
   var codes = List<Code>()
-  for done in 0..code_count {
-    invariant codes.size == done and every i, code in codes { code == code_at(message, 10 + 2 * i) }
-
-    codes.push(from_bits(message.load_be16(header_size + 2 * done)))
+  for i in 0..code_count {
+    codes.push(from_bits(message.load_be16(header_size + 2 * i)))
   }
 
   Frame { codes, data }

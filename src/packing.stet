@@ -49,13 +49,9 @@ pub fn Packer.put(edit self, number: Int, width: Width) {
   word = (@word <<% width) | u64.wrap(number)
   proof shifts_in(@word, u64(number), width)
   var pending = @pending + width
-  spec before = @bytes
   while pending >= 8 {
-    invariant 0 <= pending < 64 and 8 * @bytes.size + pending == (old self).size() + width
-    invariant @bytes.size >= before.size and @bytes[..before.size] == before
-    invariant every at in 8 * before.size..8 * @bytes.size {
-      bit_at(@bytes, at) == Int(has_bit(word, (old self).size() + width - 1 - at))
-    }
+    // Each bit is in the bytes or pending, and none is in both.
+    invariant 8 * @bytes.size + pending == (old self).size() + width
 
     pending -= 8
     proof pushes_bits(@bytes, word, pending)
@@ -64,7 +60,6 @@ pub fn Packer.put(edit self, number: Int, width: Width) {
 
   @word = word
   @pending = pending
-  prove every at in 0..(old self).size() { @bit(at) == (old self).bit(at) }
 }
 
 // Fills the last byte with zeros.
@@ -82,7 +77,6 @@ pub fn Packer.finish(take self) -> List<u8> {
     bytes.push(u8.wrap(word <<% (8 - pending)))
   }
 
-  prove every at in 0..8 * bytes.size { bit_at(bytes, at) == whole.bit(at) }
   proof zeros_make_zero(bytes, whole.size(), 8 * bytes.size - whole.size())
   prove every at: Int, width: Width, number: Int {
     if whole.has(at, width, number) { number_at(bytes, at, width) == number }

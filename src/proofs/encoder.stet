@@ -23,9 +23,11 @@ proof fn layout_reads_back(
 
   widenings_read_back(tables, layout.widenings, pairs, codes)
   progress = start(tables, codes, work_limit)
+
+  // The reader starts where the writer did, since it passes over the pairs.
   prove start(tables, pairs + codes, work_limit) == progress
+
   cells = cells_for(tables, codes, readings, work_limit)
-  prove readings[0..] == readings and cells[0..] == cells
   rest_reads_back(
     tables,
     codes,

@@ -34,11 +34,6 @@ proof fn pads_bits(bytes: [u8], word: u64, pending: Int) {
     bit_at(longer, at)
       == Int(at < 8 * bytes.size + pending and has_bit(word, 8 * bytes.size + pending - 1 - at))
   }
-
-  prove every k in 0..8 {
-    Int(u8.wrap(word <<% (8 - pending)) >> k) % 2
-      == Int(k >= 8 - pending and has_bit(word, k - 8 + pending))
-  } by bits
 }
 
 proof fn bits_make_number(data: [u8], at: Int, width: Width, number: Int) {

@@ -25,10 +25,5 @@ proof fn last_pairs_read_back(
 
   if skipped < widenings.least_widths.size {
     last_pairs_read_back(tables, widenings, pairs, codes, skipped + 1)
-    prove rest[0] == 210_000 + widenings.least_widths.value_at(skipped)
-    prove rest[1] == widenings.least_widths.key_at(skipped) and widenings.has(rest[1])
-    prove rest[2..] == pairs[2 * (skipped + 1)..] + codes
-  } else {
-    prove rest == codes
   }
 }

@@ -125,14 +125,15 @@ fn fault_in_codes(codes: [Code]) -> Fault? {
 
 test fault_in_codes {
   [103_002, 101_000, 31_001, 13_011, 101_002, 301_001] => none
-  [102_002, 13_011]                  => :group_cut_short
-  [101_000, 31_001]                  => :group_cut_short
-  [102_002, 13_011, 101_002, 13_011] => :group_cut_short
-  [102_002, 101_000, 31_001, 13_011] => :group_cut_short
-  [101_000, 1001, 13_011]            => :count_code_expected
-  [100_002]                          => :group_without_fields
-  [101_000, 31_001, 301_004]         => :group_without_fields
-  [101_000, 31_001, 13_012]          => :unknown_code
+  [102_002, 13_011]                           => :group_cut_short
+  [101_000, 31_001]                           => :group_cut_short
+  [102_002, 13_011, 101_002, 13_011]          => :group_cut_short
+  [102_002, 101_000, 31_001, 13_011]          => :group_cut_short
+  [104_002, 102_002, 13_011, 101_002, 13_011] => :group_cut_short
+  [101_000, 1001, 13_011]                     => :count_code_expected
+  [100_002]                                   => :group_without_fields
+  [101_000, 31_001, 301_004]                  => :group_without_fields
+  [101_000, 31_001, 13_012]                   => :unknown_code
 }
 
 // A recursive version of the rules for repeats, which looks at each group as a list of its own.
@@ -153,7 +154,8 @@ fn has_good_repeats(codes: [Code]) -> Bool {
 test "a list is accepted exactly when each repeat has a whole group with a field" {
   tables = samples.sample_tables()
   choices: List<Code> = [
-    13_011, 31_001, 201_129, 301_001, 301_004, 100_002, 101_002, 102_002, 103_002, 101_000, 103_000,
+    13_011, 31_001, 201_129, 301_001, 301_004, 100_002, 101_002, 102_002, 103_002, 104_002, 101_000,
+    103_000,
   ]
   size = each(0..=5)
   for number in 0..choices.size.pow(size) {

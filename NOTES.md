@@ -25,10 +25,12 @@
   are widened too. Widenings that the caller's codes already have are kept, and take no steps.
 - A repeat's count is an observation, and the writer needs a reading for it. A count that's all ones
   is missing, so it's refused.
-- A count that's more than the bits or steps left is refused at once. A smaller one that still can't
-  be met is refused when the data or the steps run out, with the fault for that.
+- A count that's more than the bits or steps left is refused at once, and the padding counts as bits.
+  A smaller one that still can't be met is refused when the data or the steps run out, with the fault
+  for that.
 - A repeat has to cover at least one field, and has to end within its own list and any outer repeat.
   Its XX counts a sequence as one code, and includes an inner repeat's codes.
+- A widening doesn't rescue a field that the changes in force have put out of range.
 - A change of precision carries on past the end of a sequence or a repetition, but not into the next
   message. Changes of different kinds add up.
 - One bad entry makes the whole tables fail, even if no message uses it. One bad code or field makes

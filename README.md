@@ -76,25 +76,49 @@ from -18 to 18 and a reference from -2^56 to 2^56. Otherwise the message is refu
 written highest bit first. There's no checksum.
 
 ## What's proved
-- When the writer accepts its readings, the bits that it chooses for each one fit the field, after
-  any widening, and are all ones only if the reading is missing. The reader's rule for that field
-  turns them back into the reading: missing as missing, a trace as a trace, and a number as exactly
-  that number, zero included.
-- A change of precision gives a field exactly the width, scale and reference above, and is refused
-  just when one of them is beyond its limit. Under 207YYY, a field still holds every number that it
-  could before.
-- When `rain_Amount_units_at` succeeds, its answer is exact.
-- Tables in which a sequence contains itself, however indirectly, are refused, and no others are
-  called circular.
-- `rain_Tables_parse`, `rain_decode` and `rain_encode` end without a panic on any tables, message,
-  codes or readings, as long as memory lasts. A message gives no more observations than the work limit, or than it has bits.
-- The check on a repeat's count refuses it exactly when it's more than the room or the steps that are
-  left. Working out that room is only tested.
+The claims on `decode` and `encode` are in [rain.stet](rain.stet). They use the format's rules, which
+[src/format.stet](src/format.stet) states for proofs.
+
+- **What's written comes back.** If `rain_encode` gives a message, `rain_decode` accepts it with the
+  same tables and work limit, and gives every reading back in order: missing as missing, a trace as a
+  trace, and a number as exactly that number, zero included.
+- **The bytes hold the readings,** at the widths that the message declares. A field is all ones only
+  if its reading is missing.
+- **`rain_decode` follows the format's rules on any bytes.** It accepts just the messages that they
+  do, and gives the same codes and values, with each element's name and unit from the tables.
+- **`rain_encode` accepts good readings.** It refuses them only if the codes can't be expanded within
+  the work limit, the readings don't match the fields, one can't be stored exactly in 56 bits from its
+  field's reference, or the frame can't hold the codes or the data.
+- **A repeat's count is refused at once exactly when it's more than the bits or the steps that are
+  left.** For the writer, it's the readings or the steps. A message gives no more observations than
+  the work limit, or than it has bits.
+- **A change of precision is exact.** It gives a field the width, scale and reference above, and is
+  refused just when one of them is beyond its limit. Under 207YYY, a field that isn't refused still
+  holds every number that it could before.
+- **Circular tables are refused.** In tables that are accepted, no sequence contains itself, however
+  indirectly. The check for that never finds a circle where there's none.
+- **No input crashes the library or makes it loop forever.** `rain_Tables_parse`, `rain_decode` and
+  `rain_encode` end without a panic on any tables, message, codes or readings, as long as memory lasts.
+- `rain_Amount_units_at` gives the exact answer, and fails only if 64 bits can't hold one.
+- As text, only a missing value is `missing`, and only a trace is `trace`, in both directions.
+
+The proofs are of the Stet source, and assume the claims of Stet's own packages. None of these rules
+rests on checking an answer at run time.
 
 ## What's only tested
-- Expanding the codes, packing the bits and recording the widenings, and so the round trip of a whole
-  message, and that good input is accepted. These are compared with messages worked by hand, and
-  with a separate plain reader on random tables and messages.
-- Reading the tables' rows.
-- Values as text, and the C programs, which run under sanitizers. One message of 3 million readings
-  is written and read back. The refusal of a message of 4 GiB isn't tested.
+- That the format's rules in src/format.stet are the ones on this page. The library is compared with
+  messages worked by hand, and with a separate plain reader on random tables and messages.
+- Turning the tables' rows into entries and looking those up, and that good tables are accepted. The
+  proofs hold for whatever entries were read.
+- The check, before any data is read, that a list's codes are known and that each repeat has a whole
+  group with a field. The format's rules call that check as it is, so a slip in it could refuse a good
+  list or let a bad one past. It's compared with a plain version on every list of up to five codes,
+  out of twelve.
+- An observation's depth and repetition, where a problem is said to be in the tables or the readings,
+  and that a message has no more widenings than it needs.
+- How long a call takes. One message of 3 million readings is written and read back, and so is one
+  that's 16,384 sequences deep.
+- A number's digits as text, and the C programs, which run under sanitizers, on damaged files too.
+
+## What's checked at run time
+A value from C is checked as it comes in, and one whose `kind` is none of the three aborts.

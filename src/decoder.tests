@@ -187,6 +187,13 @@ test "a widened element has a wider missing marker, and the widest widening coun
     == [amount(254, 1), :missing]
 }
 
+test "a widening doesn't rescue a field that a change has left with no bits" {
+  expect values_in([210_008, rain, 201_120, rain], "00000001") fails Problem {
+    fault: :bad_change,
+    ..,
+  }
+}
+
 test "a widening has to come first, with a width and an element" {
   expect values_in([rain, 210_009, rain], "") fails Problem { fault: :bad_widening, .. }
   expect values_in([210_009], "") fails Problem { fault: :bad_widening, .. }

@@ -47,6 +47,10 @@ test "an element is read as it's written" (scale: Scale, reference: i32, width: 
   expect tables.element(12_101) == Element { name: "Temperature", unit: "K", field }
 }
 
+test "a comment ends at a carriage return" {
+  expect fault_in("# Sequences\r301001,sequence,A,301001\r") == :circular
+}
+
 test "a table in Latin-1 is refused" {
   expect fault_in(concat(["013011,rainfall,M", [0xe9], "dia,mm,1,0,14"])) == :not_utf8
 }

@@ -34,6 +34,10 @@ bulletin 301011 307002
   013011 0.04  # Precipitação (mm)
 END
 
+# This report begins with a comment, which ends at the first carriage return.
+tr '\n' '\r' < february.txt > mac.txt
+"$rainjob" write tables.csv mac.txt | cmp - february.rain
+
 printf 'bulletin 013011\n013011 0.04\n' > fine.txt
 refused 'fine.txt: bulletin at line 1: readings[0]: code 013011: the reading has more decimals than its field' \
   write tables.csv fine.txt

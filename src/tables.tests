@@ -47,6 +47,17 @@ test "an element is read as it's written" (scale: Scale, reference: i32, width: 
   expect tables.element(12_101) == Element { name: "Temperature", unit: "K", field }
 }
 
+test "every row is read, on its own line, however each line ends" {
+  var text = ""
+  for line in ["# Elements", rain_row, "# Sequences", "301001,sequence,A,013011"] {
+    text.add(line + each("\n", "\r\n", "\r"))
+  }
+
+  tables = Tables.parse(text)
+  expect tables.element(13_011) is not none and tables.sequence(301_001) == [13_011]
+  expect Tables.parse("{text}{rain_row}") fails Problem { fault: :defined_twice, line: 5, .. }
+}
+
 test "a comment ends at a carriage return" {
   expect fault_in("# Sequences\r301001,sequence,A,301001\r") == :circular
 }

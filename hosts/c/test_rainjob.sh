@@ -38,6 +38,18 @@ END
 tr '\n' '\r' < february.txt > mac.txt
 "$rainjob" write tables.csv mac.txt | cmp - february.rain
 
+# However its lines end, a report gives the same bytes, and a mistake is on the same line.
+for odd in '\n' '\r\n' '\r'; do
+  for even in '\n' '\r\n' '\r'; do
+    sed 's/$/ # A comment/' february.txt |
+      awk -v odd="$odd" -v even="$even" '{ printf "%s%s", $0, NR % 2 ? odd : even }' > endings.txt
+    "$rainjob" write tables.csv endings.txt | cmp - february.rain
+
+    printf "${odd}${odd}# A comment${even}oops" > endings.txt
+    refused "endings.txt: line 4 isn't a bulletin's codes or one of its readings" write tables.csv endings.txt
+  done
+done
+
 printf 'bulletin 013011\n013011 0.04\n' > fine.txt
 refused 'fine.txt: bulletin at line 1: readings[0]: code 013011: the reading has more decimals than its field' \
   write tables.csv fine.txt

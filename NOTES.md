@@ -35,6 +35,7 @@
   message. Changes of different kinds add up.
 - One bad entry makes the whole tables fail, even if no message uses it. One bad code or field makes
   the whole message fail, and so does data after the last field, or padding that isn't zero.
+- In tables and reports, a line ends with LF, CR LF or CR, even inside quotes or a comment.
 - A number in text has a decimal point, and never a comma.
 - rainjob's work limit is 1,000,000 steps for each message, unless WORK_LIMIT sets another.
 - `rainjob write` stops at the first bad bulletin, or line with a zero byte. `show` and `stats` report

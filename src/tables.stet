@@ -34,8 +34,7 @@ export fn Tables.parse(contents: [u8]) -> Tables fails Problem {
   claim terminates
 
   var tables = Tables { elements: Map(), sequences: Map() }
-  lines = (contents.strip_prefix("\u{feff}") else contents).split('\n').list()
-  for index, untrimmed in lines {
+  for index, untrimmed in lines_of(contents.strip_prefix("\u{feff}") else contents) {
     line = untrimmed.trim()
     if line.is_empty() or line.starts_with("#") { continue }
     tables.add_entry(line, index + 1) catch problem { fail Problem { ..problem, line: index + 1 } }
@@ -113,6 +112,16 @@ fn Tables.check_sequences(edit self) fails Problem {
     @check(sequence.codes) catch problem { fail Problem { ..problem, line: sequence.line } }
     if @has_field(sequence.codes) { @sequences_with_fields.add(code) }
   }
+}
+
+// A line ends with LF, CR LF or CR.
+fn lines_of(contents: [u8]) -> List<[u8]> {
+  var lines = List<[u8]>()
+  for part in contents.split('\n') {
+    for line in (part.strip_suffix("\r") else part).split('\r') { lines.push(line) }
+  }
+
+  lines
 }
 
 fn Tables.add_entry(edit self, line: [u8], line_number: Size) fails Problem {

@@ -70,7 +70,23 @@ typedef struct {
   size_t reading_count, reading_capacity;
 } Draft;
 
-static const char blanks[] = " \t\r\n";
+static const char blanks[] = " \t";
+
+// Like getline, except that a line ends with LF, CR LF or CR, and its ending is left out.
+static ssize_t read_line(char **line, size_t *capacity, FILE *file) {
+  size_t size = 0;
+  int byte;
+  for (;;) {
+    *line = with_room(*line, size, capacity, 1);
+    byte = getc(file);
+    if (byte == EOF || byte == '\n' || byte == '\r') break;
+    (*line)[size++] = (char)byte;
+  }
+
+  (*line)[size] = 0;
+  if (byte == '\r' && (byte = getc(file)) != '\n') ungetc(byte, file);
+  return ferror(file) || (feof(file) && !size) ? -1 : (ssize_t)size;
+}
 
 static rain_Bytes bytes_of(const char *word) { return (rain_Bytes){(const uint8_t *)word, strlen(word)}; }
 
@@ -125,7 +141,7 @@ static bool write_report(const rain_Tables *tables, const char *path) {
   size_t capacity = 0;
   bool is_ok = true;
   ssize_t size;
-  for (size_t number = 1; is_ok && (size = getline(&line, &capacity, report)) >= 0; number++) {
+  for (size_t number = 1; is_ok && (size = read_line(&line, &capacity, report)) >= 0; number++) {
     // C's strings end at a zero byte, which would cut a number short.
     if (memchr(line, 0, (size_t)size)) {
       fprintf(stderr, "rainjob: %s: line %zu has a zero byte\n", path, number);
@@ -149,7 +165,7 @@ static bool write_report(const rain_Tables *tables, const char *path) {
     if (!is_ok) fprintf(stderr, "rainjob: %s: line %zu isn't a bulletin's codes or one of its readings\n", path, number);
   }
 
-  if (is_ok && !feof(report)) die(path, "can't read it");
+  if (is_ok && ferror(report)) die(path, "can't read it");
   is_ok = is_ok && write_draft(tables, path, &draft);
   fclose(report);
   free(line);

@@ -137,3 +137,23 @@ awk 'BEGIN {
 "$rainjob" write tables.csv network.txt > network.rain
 "$rainjob" stats tables.csv network.rain > stats.csv
 test "$(sed -n 200000p stats.csv)" = 199999,1,0,0,0,999.500,999.500
+
+# Prints tables with repeats that many deep around 013011, whose name and unit have that many
+# letters of two bytes each. Sequence 300000 is the outermost.
+nested_tables() {
+  awk -v depth="$1" -v name="$2" -v unit="$3" '
+    function code(n) { return sprintf("3%02d%03d", n / 256, n % 256) }
+    function letters(n) { while (n--) printf "ç" }
+    BEGIN {
+      printf "031001,count,Count,,0,0,8\n013011,rainfall,"
+      letters(name); printf ","; letters(unit); print ",1,0,12"
+      for (n = 0; n < depth; n++) print code(n) ",sequence,,101001 " code(n + 1)
+      print code(depth) ",sequence,,013011"
+    }'
+}
+
+# A message of 30 KB isn't shown as gigabytes.
+nested_tables 0 500000 2 > long.csv
+{ printf 'bulletin 101000 031001 013011\n031001 20000\n'; yes '013011 0' | head -n 20000; } > dry.txt
+"$rainjob" write long.csv dry.txt > dry.rain
+test "$("$rainjob" show long.csv dry.rain | head -c 20000000 | wc -c)" -lt 20000000

@@ -157,3 +157,20 @@ nested_tables 0 500000 2 > long.csv
 { printf 'bulletin 101000 031001 013011\n031001 20000\n'; yes '013011 0' | head -n 20000; } > dry.txt
 "$rainjob" write long.csv dry.txt > dry.rain
 test "$("$rainjob" show long.csv dry.rain | head -c 20000000 | wc -c)" -lt 20000000
+
+# Whatever the tables say, an observation is shown in a short line of UTF-8 that `write` can read.
+printf 'bulletin 300000\n013011 682.8\n' > one.txt
+for depth in 0 20 21 16000; do
+  for name in 0 99 100 101 5000; do
+    for unit in 0 101 5000; do
+      for prefix in '' x; do
+        nested_tables "$depth" "$name" "$unit" | sed "s/,ç/,${prefix}ç/g" > odd.csv
+        "$rainjob" write odd.csv one.txt > one.rain
+        "$rainjob" show odd.csv one.rain > shown.txt
+        test "$(tail -n +2 shown.txt | wc -c)" -le 512
+        iconv -f UTF-8 -t UTF-8 shown.txt > /dev/null
+        "$rainjob" write odd.csv shown.txt | cmp - one.rain
+      done
+    done
+  done
+done

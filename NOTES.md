@@ -40,5 +40,6 @@
 - rainjob's work limit is 1,000,000 steps for each message, unless WORK_LIMIT sets another.
 - `rainjob write` stops at the first bad bulletin, or line with a zero byte. `show` and `stats` report
   a bad message and go on, if they can tell where it ends. All three then exit with 1.
+- `rainjob show` indents at most 20 repeats, and cuts a name or a unit short after 200 bytes.
 - `rainjob stats` adds each 013011 to the last 001001 before it in the same bulletin, and doesn't look
   for days that were sent twice. It stops if a total can't be kept exactly in thousandths.

@@ -205,6 +205,19 @@ static bool each_bulletin(const rain_Tables *tables, const char *path, void (*vi
   return is_ok;
 }
 
+// The tables set an observation's depth and labels. With these, the work limit bounds the output too.
+enum { MAX_INDENTS = 20, MAX_LABEL_BYTES = 200 };
+
+static void print_label(rain_Str label) {
+  size_t size = label.size;
+  if (size > MAX_LABEL_BYTES) {
+    size = MAX_LABEL_BYTES;
+    while ((label.data[size] & 0xc0) == 0x80) size--;  // That byte is inside a UTF-8 character.
+  }
+
+  printf("%.*s%s", (int)size, label.data, size < label.size ? "..." : "");
+}
+
 // Prints the bulletin as a report that `write` can read.
 static void show(const rain_Bulletin *bulletin) {
   printf("bulletin");
@@ -213,10 +226,17 @@ static void show(const rain_Bulletin *bulletin) {
 
   for (size_t i = 0; i < bulletin->observations.size; i++) {
     const rain_Observation *each = &bulletin->observations.data[i];
-    printf("%*s%06u ", 2 * (int)each->depth, "", each->code);
+    int indents = each->depth < MAX_INDENTS ? (int)each->depth : MAX_INDENTS;
+    printf("%*s%06u ", 2 * indents, "", each->code);
     print_text(stdout, rain_Value_text(&each->value));
-    printf("  # %.*s", (int)each->name.size, each->name.data);
-    if (each->unit.size) printf(" (%.*s)", (int)each->unit.size, each->unit.data);
+    printf("  # ");
+    print_label(each->name);
+    if (each->unit.size) {
+      printf(" (");
+      print_label(each->unit);
+      putchar(')');
+    }
+
     putchar('\n');
   }
 }

@@ -129,6 +129,23 @@ printf 'bulletin 207003 013011\n013011 0.0001\n' > finest.txt
 "$rainjob" write tables.csv finest.txt > finest.rain
 refused "stats: a station's total can't be kept exactly in thousandths" stats tables.csv finest.rain
 
+# Tables can make 013011 a measure, as they might to copy BUFR's, where -0.1 stands for a trace.
+sed 's/^013011,.*/013011,measure,Rain,mm,1,-1,14/' tables.csv > measures.csv
+printf 'bulletin 013011 013011\n013011 0.1\n013011 -0.1\n' > negative.txt
+"$rainjob" write measures.csv negative.txt > negative.rain
+refused 'stats: rainfall is negative' stats measures.csv negative.rain
+
+# If they make the station a measure, a change of precision gives 8378 the units of 83780.
+sed 's/^001001,identifier/001001,measure/' tables.csv > measures.csv
+printf 'bulletin %s 001001 013011\n001001 %s\n013011 1\n' 207000 83780 207001 8378 > two.txt
+"$rainjob" write measures.csv two.txt > two.rain
+"$rainjob" stats measures.csv two.rain > stats.csv
+diff - stats.csv <<'END'
+station,wet,dry,trace,missing,total,most
+8378,1,0,0,0,1.000,1.000
+83780,1,0,0,0,1.000,1.000
+END
+
 # A bulletin can have 200,000 stations, though the tables' count stops at 254.
 awk 'BEGIN {
   print "bulletin 102000 031001 001001 013011\n031001 200000"

@@ -146,6 +146,30 @@ station,wet,dry,trace,missing,total,most
 83780,1,0,0,0,1.000,1.000
 END
 
+# The statistics depend on the readings alone, and not on the kinds and scales that carry them.
+cat > expected.csv <<'END'
+station,wet,dry,trace,missing,total,most
+10,2,0,0,0,20.000,10.000
+100,0,2,0,0,0.000,0.000
+END
+for station in identifier,,,0,0 count,,,0,0 measure,,,0,-5 measure,,,2,0 rainfall,,,0,0; do
+  for rain in rainfall,,,1,0 measure,,,1,-1 identifier,,,0,-5; do
+    printf '001001,%s,17\n013011,%s,12\n' "$station" "$rain" > kinds.csv
+    for change in 201130 202127 202129 207001; do
+      printf 'bulletin %s 102002 001001 013011\n001001 10\n013011 10\n001001 100\n013011 0\n' \
+        201000 "$change" > kinds.txt
+      "$rainjob" write kinds.csv kinds.txt > kinds.rain
+      "$rainjob" stats kinds.csv kinds.rain > stats.csv
+      diff expected.csv stats.csv
+    done
+  done
+done
+
+printf '001001,measure,Station,,1,0,17\n' > kinds.csv
+printf 'bulletin 001001\n001001 1.5\n' > kinds.txt
+"$rainjob" write kinds.csv kinds.txt > kinds.rain
+refused "stats: a station's number isn't a whole number of 64 bits" stats kinds.csv kinds.rain
+
 # A bulletin can have 200,000 stations, though the tables' count stops at 254.
 awk 'BEGIN {
   print "bulletin 102000 031001 001001 013011\n031001 200000"

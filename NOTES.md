@@ -42,4 +42,5 @@
   a bad message and go on, if they can tell where it ends. All three then exit with 1.
 - `rainjob show` indents at most 20 repeats, and cuts a name or a unit short after 200 bytes.
 - `rainjob stats` adds each 013011 to the last 001001 before it in the same bulletin, and doesn't look
-  for days that were sent twice. It stops if a total can't be kept exactly in thousandths.
+  for days that were sent twice. It stops, with no statistics, if a total can't be kept exactly in
+  thousandths, or if the tables have let through negative rainfall or a station that isn't whole.

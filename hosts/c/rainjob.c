@@ -243,14 +243,14 @@ static void show(const rain_Bulletin *bulletin) {
 
 // ---- Statistics ----
 
-// C would read a code with its leading zeros as octal.
+// C would read a code with its leading zeros as octal. The tables may give these any kind.
 enum { STATION_CODE = 1001, RAINFALL_CODE = 13011 };
 
 // Totals are exact, in thousandths of the rainfall's unit.
 enum { TOTAL_SCALE = 3 };
 
 typedef struct {
-  rain_Value id;  // It's missing for rainfall that has no station before it.
+  rain_Value id;  // It's at scale 0, or missing for rainfall that has no station before it.
   int64_t wet, dry, traces, missing, total, most;
 } Station;
 
@@ -264,6 +264,12 @@ static int compare_stations(const void *left, const void *right) {
 }
 
 static Station *find_station(rain_Value id) {
+  if (id.kind == rain_Value_amount) {
+    rain_IntOrInexact number = rain_Amount_units_at(&id.amount, 0);
+    if (number.kind != rain_IntOrInexact_ok) die("stats", "a station's number isn't a whole number of 64 bits");
+    id.amount = (rain_Amount){.units = number.ok, .scale = 0};
+  }
+
   Station **found = tfind(&(Station){.id = id}, &stations, compare_stations);
   if (found) return *found;
 
@@ -280,6 +286,8 @@ static void add_rainfall(Station *station, rain_Value value) {
     station->traces++;
   } else if (value.amount.units == 0) {
     station->dry++;
+  } else if (value.amount.units < 0) {
+    die("stats", "rainfall is negative");
   } else {
     rain_IntOrInexact units = rain_Amount_units_at(&value.amount, TOTAL_SCALE);
     if (units.kind != rain_IntOrInexact_ok || __builtin_add_overflow(station->total, units.ok, &station->total)) {

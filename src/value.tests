@@ -36,6 +36,10 @@ test "a number with too many digits isn't a value" {
   expect Value.parse("0." + "0".repeat(128)) is none
 }
 
+test "a large number at a negative scale reads back" {
+  expect Value.parse(amount(16, -18).text()) == amount(16, -18)
+}
+
 test "a value's text reads back" (value: Value) {
   if value is :amount(number) and number.scale < 0 { return }  // Its text has scale 0.
   expect Value.parse(value.text()) == value

@@ -45,13 +45,11 @@ test "a value's text reads back" (value: Value) {
   expect Value.parse(value.text()) == value
 }
 
-test "a number at a negative scale reads back at scale 0, or not at all" (units: Int, zeros: u8) {
-  number = Amount { units, scale: i8(-Int(zeros % 20)) }
-  text = Value.amount(number).text()
-  whole = number.units_at(0) catch _ {
-    expect Value.parse(text) is none
-    return
+test "a number at a negative scale reads back, at scale 0 if it fits there" (units: Int) {
+  for scale in -128..=0 {
+    number = Amount { units, scale: i8(scale) }
+    some(:amount(found)) = Value.parse(Value.amount(number).text()) else panic("it was refused")
+    expect found.units_at(number.scale) == units
+    expect (found.scale == 0) == (number.units_at(0) succeeds)
   }
-
-  expect Value.parse(text) == amount(whole, 0)
 }

@@ -93,7 +93,8 @@ fn Amount.text(self) -> Text {
 }
 
 // Reads "missing", "trace" or a number such as "-3.25". Returns none for any other text, and for a
-// number with more digits than an Amount holds.
+// number with more digits than an Amount holds. A whole number has scale 0, unless it only fits
+// with its last zeros in the scale.
 export fn Value.parse(text: [u8]) -> Value? {
   claim (result is some(:missing)) == (text == "missing".bytes)
   claim (result is some(:trace)) == (text == "trace".bytes)
@@ -105,11 +106,19 @@ export fn Value.parse(text: [u8]) -> Value? {
 
   (whole, after_point) = text.cut('.')
   if not is_digits(whole.strip_prefix("-") else whole) { return none }
-  decimals = after_point else return :amount(Amount { units: try whole.to_int(), scale: 0 })
+  decimals = after_point else return :amount(try parse_whole(whole))
   if not is_digits(decimals) { return none }
 
   scale = try i8.of(decimals.size)
   :amount(Amount { units: try concat([whole, decimals]).to_int(), scale })
+}
+
+fn parse_whole(text: [u8]) -> Amount? {
+  if text.to_int() is some(units) { return Amount { units, scale: 0 } }
+
+  last_digit = try text.find_last_where(byte => byte != '0')
+  zeros = min(text.size - 1 - last_digit, 128)
+  Amount { units: try text[..text.size - zeros].to_int(), scale: i8(-zeros) }
 }
 
 fn is_digits(text: [u8]) -> Bool { not text.is_empty() and text.all(byte => byte.is_digit()) }

@@ -33,6 +33,7 @@ test "other text isn't a value" {
 
 test "a number with too many digits isn't a value" {
   expect Value.parse("9223372036854775808") is none
+  expect Value.parse("1" + "0".repeat(128 + 19)) is none
   expect Value.parse("0." + "0".repeat(128)) is none
 }
 

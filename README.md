@@ -88,7 +88,7 @@ The claims on `decode` and `encode` are in [rain.stet](rain.stet). They use the 
   do, and gives the same codes and values, with each element's name and unit from the tables.
 - **`rain_encode` accepts good readings.** It refuses them only if the codes can't be expanded within
   the work limit, the readings don't match the fields, one can't be stored exactly in 56 bits from its
-  field's reference, or the frame can't hold the codes or the data.
+  field's reference, or the frame can't hold the codes and the data once the fields are widened.
 - **A repeat's count is refused at once exactly when it's more than the bits or the steps that are
   left.** For the writer, it's the readings or the steps. A message gives no more observations than
   the work limit, or than it has bits.

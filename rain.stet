@@ -6,7 +6,7 @@ must only panic explicitly
 
 import ./src/code { Code }
 import ./src/decoder { Observation, as_entries, read_fields }
-import ./src/encoder { Reading, are_same, cells_for, write_fields }
+import ./src/encoder { Reading, are_same, cells_for, fit_in_frame, write_fields }
 import ./src/format { entries_in }
 import ./src/frame { codes_in, is_framed }
 import ./src/problem { Problem }
@@ -71,6 +71,10 @@ export fn encode(tables: Tables, codes: [Code], readings: [Reading], work_limit:
   // It refuses readings that don't suit their fields, and otherwise only what a frame can't hold.
   claim if cells_for(tables, codes, readings, work_limit) fails problem {
     fails refusal and refusal.fault == problem.fault
+  }
+
+  claim if cells_for(tables, codes, readings, work_limit) returns cells {
+    succeeds == fit_in_frame(codes, cells)
   }
 
   claim if cells_for(tables, codes, readings, work_limit) succeeds and fails refusal {

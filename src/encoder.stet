@@ -11,6 +11,7 @@ import ./field { Field, Stored, Width, all_ones, is_same, width_needed }
 import ./format {
   Entry, Progress, entries_from, entries_of, more_room_changes_nothing, next_field, start,
 }
+import ./frame { can_hold }
 import ./packing { Packer, ends_at }
 import ./problem { Fault, Problem }
 import ./tables { Tables }
@@ -63,6 +64,16 @@ spec fn cells_from(
   [cell] + cells_from(tables, codes, readings[1..], found.after, cell.value())
 }
 
+// Whether one frame can hold the codes and the cells, with just the widenings that those need.
+pub spec fn fit_in_frame(codes: [Code], cells: [Cell]) -> Bool {
+  widenings = widenings_for(cells)
+  can_hold(widenings.codes() + codes, (bits_for(cells, widenings) + 7) / 8)
+}
+
+spec fn bits_for(cells: [Cell], widenings: Widenings) -> Int {
+  cells.sum(cell => widenings.apply(cell.code, cell.field).width)
+}
+
 // Returns the codes that have to come before the given ones to widen fields, and the data.
 pub fn write_fields(
   tables: Tables,
@@ -73,13 +84,17 @@ pub fn write_fields(
   spec expected = cells_for(tables, codes, readings, work_limit)
 
   claim if expected fails problem { fails refusal and refusal.fault == problem.fault }
-  claim if expected succeeds { succeeds }
+  claim if expected succeeds {
+    succeeds and can_hold(result.0 + codes, result.1.size) == fit_in_frame(codes, expected)
+  }
+
   claim if succeeds {
     are_same(readings, entries_of(tables, result.0 + codes, result.1, work_limit))
   }
 
   layout = lay_out(tables, codes, readings, work_limit)
   (pairs, data) = (layout.widenings.codes(), pack(layout.cells))
+  proof widened_cells_add_up(layout, expected, expected.size)
   proof layout_reads_back(tables, codes, readings, work_limit, layout, pairs, data)
   (pairs, data)
 }
@@ -105,6 +120,10 @@ fn lay_out(tables: Tables, codes: [Code], readings: [Reading], work_limit: Int) 
 
   claim if expected fails problem { fails refusal and refusal.fault == problem.fault }
   claim if expected succeeds { succeeds and result.widens(expected) }
+  claim if expected succeeds {
+    succeeds and identical(result.widenings, widenings_for(expected))
+  }
+
   claim if succeeds { result.widenings.are_for(tables) }
   claim if succeeds {
     every cell in result.cells { cell.width_needed() <= cell.field.width }

@@ -85,15 +85,18 @@ pub fn unwrap(message: [u8]) -> Frame fails Problem {
   Frame { codes, data }
 }
 
+pub spec fn can_hold(codes: [Code], data_size: Int) -> Bool {
+  codes.size <= 65_535
+    and 14 + 2 * codes.size + data_size < 1 << 32
+    and every code in codes { to_bits(code) is not none }
+}
+
 pub fn wrap(codes: [Code], data: [u8]) -> List<u8> fails Problem {
   claim if succeeds {
     is_framed(result) and codes_in(result) == codes and data_in(result) == data
   }
 
-  claim succeeds
-    == (codes.size <= 65_535
-      and 14 + 2 * codes.size + data.size < 1 << 32
-      and every code in codes { to_bits(code) is not none })
+  claim succeeds == can_hold(codes, data.size)
 
   code_count = u16.of(codes.size) else fail Problem { fault: :too_many_codes }
   size = u32.of(min_size + 2 * codes.size + data.size) else fail Problem { fault: :too_much_data }

@@ -104,3 +104,10 @@ proof fn each_cell_takes_a_bit(cells: [Cell], index: Int) {
   require 0 <= index <= cells.size
   claim start_of(cells, cells.size) - start_of(cells, index) >= cells.size - index
 }
+
+proof fn widened_cells_add_up(layout: Layout, cells: [Cell], count: Int) {
+  require layout.widens(cells), 0 <= count <= cells.size
+  claim start_of(layout.cells, count) == bits_for(cells[..count], layout.widenings)
+
+  if count > 0 { widened_cells_add_up(layout, cells, count - 1) }
+}

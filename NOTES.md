@@ -7,7 +7,21 @@
 - **Should a reading with more decimals than its field be rounded?** It's refused, since rounding
   could turn 0.04 mm into a dry day. The caller can ask for more precision in its codes.
 - **Should a message name its tables, or carry a checksum?** It does neither. So both sides have to
-  use the same tables, and a flipped bit in the data can give a wrong reading.
+  use the same tables, and damage can give wrong readings with no warning. A flipped bit can, and so
+  can a message that's cut short, if those after it happen to end where it would have. A checksum
+  would catch both, but would change the format.
+- **Should a reading below its field's reference be written?** It's refused, since widening only adds
+  room at the top. The demo's tables can't send -20.1 °C. That would need a new instruction.
+- **Should a report have to end with a line ending?** It needn't, since some editors leave that out.
+  So one that's cut inside its last number is accepted, and 682.8 can be written as 68.
+- **Should `rainjob stats` look for days that were sent twice?** It counts them twice, since nothing
+  says which of two bulletins is the correction.
+- **Should one reading that `rainjob stats` can't add stop it?** It does, so a single 0.0001 mm leaves
+  every station without statistics. It could skip that bulletin instead.
+- **Should the work limit be for a whole file?** It's for each message. With hostile tables, a message
+  of 16 bytes can use all of it, so a megabyte of those takes about ten minutes to refuse.
+- **Will tables or reports come from a spreadsheet?** Rows that are padded with empty cells are
+  refused, as are a blank next to a cell's quotes and a report that begins with a byte order mark.
 
 ## Rules that must always hold
 1. Missing rainfall, a trace of rain and zero are never mistaken for one another.
@@ -41,6 +55,6 @@
 - `rainjob write` stops at the first bad bulletin, or line with a zero byte. `show` and `stats` report
   a bad message and go on, if they can tell where it ends. All three then exit with 1.
 - `rainjob show` indents at most 20 repeats, and cuts a name or a unit short after 200 bytes.
-- `rainjob stats` adds each 013011 to the last 001001 before it in the same bulletin, and doesn't look
-  for days that were sent twice. It stops, with no statistics, if a total can't be kept exactly in
-  thousandths, or if the tables have let through negative rainfall or a station that isn't whole.
+- `rainjob stats` adds each 013011 to the last 001001 before it in the same bulletin. It stops, with no
+  statistics, if a total can't be kept exactly in thousandths, or if the tables have let through
+  negative rainfall or a station that isn't a whole number.

@@ -251,3 +251,34 @@ test "they agree on 500 more messages, most of which are valid" {
   for _ in 0..500 { valid += Int(compare_on_random_message(edit rng)) }
   expect valid > 300
 }
+
+// ## Damaged messages
+
+const demo_tables: [u8] = embed "demo/tables.csv"
+
+fn tenths(code: Code, units: Int) -> Reading {
+  Reading { code, value: :amount(Amount { units, scale: 1 }) }
+}
+
+// Station 83781 had 12.5 mm.
+fn one_station(tables: Tables) -> List<u8> {
+  encode(tables, [1001, 13_011], [tenths(1001, 837_810), tenths(13_011, 125)], 1000)
+}
+
+fn dry_days(tables: Tables, days: u8) -> List<u8> {
+  codes: List<Code> = if days == 1 { [13_011] } else { [101_000 + u32(days), 13_011] }
+  encode(tables, codes, List.filled(days, tenths(13_011, 0)), 1000)
+}
+
+test "a flipped bit doesn't turn 12.5 mm into 217.3" {
+  tables = Tables.parse(demo_tables)
+  var message = one_station(tables)
+  message[16] ^= 0x40
+  expect seen_in(tables, message, 1000) fails Problem { .. }
+}
+
+test "the message after one that's cut short isn't read as its rain" {
+  tables = Tables.parse(demo_tables)
+  (month, day) = (dry_days(tables, 28), dry_days(tables, 1))
+  expect seen_in(tables, month[..month.size - day.size] + day, 1000) fails Problem { .. }
+}

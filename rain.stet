@@ -47,6 +47,14 @@ export fn decode(tables: Tables, message: [u8], work_limit: Int) -> Bulletin fai
   Bulletin { codes: parts.codes, observations }
 }
 
+// Changing one byte of a good message, and so any one bit, never gives other readings. It's refused
+// whatever the reader's tables and work limit are.
+pub proof fn damage_is_refused(tables: Tables, message: [u8], at: Int, byte: u8, work_limit: Int) {
+  require is_framed(message), 0 <= at < message.size, byte != message[at]
+
+  claim decode(tables, message.with_item_at(at, byte), work_limit) fails
+}
+
 // Writes one message. There has to be a reading for each field that the codes expand to, in order,
 // including each count that a repeat takes from the data. An amount can be at any scale, as long as
 // its field can hold it exactly.

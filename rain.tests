@@ -282,3 +282,21 @@ test "the message after one that's cut short isn't read as its rain" {
   (month, day) = (dry_days(tables, 28), dry_days(tables, 1))
   expect seen_in(tables, month[..month.size - day.size] + day, 1000) fails Problem { .. }
 }
+
+test "a message with any one bit changed is refused" {
+  tables = Tables.parse(demo_tables)
+  var message = one_station(tables)
+  message[each(0..message.size)] ^= u8(1) << each(0..8)
+  expect seen_in(tables, message, 1000) fails Problem { .. }
+}
+
+test "a message that's cut short is refused, even if another ends just where it would have" {
+  tables = Tables.parse(demo_tables)
+  for days in 2..=62 {
+    long = dry_days(tables, u8(days))
+    for fewer in 1..days {
+      short = dry_days(tables, u8(fewer))
+      expect seen_in(tables, long[..long.size - short.size] + short, 1000) fails Problem { .. }
+    }
+  }
+}

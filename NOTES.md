@@ -6,10 +6,7 @@
   this format before relying on it.
 - **Should a reading with more decimals than its field be rounded?** It's refused, since rounding
   could turn 0.04 mm into a dry day. The caller can ask for more precision in its codes.
-- **Should a message name its tables, or carry a checksum?** It does neither. So both sides have to
-  use the same tables, and damage can give wrong readings with no warning. A flipped bit can, and so
-  can a message that's cut short, if those after it happen to end where it would have. A checksum
-  would catch both, but would change the format.
+- **Should a message name its tables?** It doesn't, so both sides have to use the same tables.
 - **Should a reading below its field's reference be written?** It's refused, since widening only adds
   room at the top. The demo's tables can't send -20.1 °C. That would need a new instruction.
 - **Should a report have to end with a line ending?** It needn't, since some editors leave that out.
@@ -30,6 +27,7 @@
 4. Tables in which a sequence contains itself, however indirectly, are refused.
 5. A repeat count beyond the remaining data or the work limit is refused.
 6. No message or table, however damaged, crashes or hangs the batch job.
+7. A message with any one bit changed, anywhere, is refused.
 
 ## Other rules
 - A trace is refused in any field but rainfall, and negative rainfall is refused.
@@ -53,7 +51,8 @@
 - A number in text has a decimal point, and never a comma.
 - rainjob's work limit is 1,000,000 steps for each message, unless WORK_LIMIT sets another.
 - `rainjob write` stops at the first bad bulletin, or line with a zero byte. `show` and `stats` report
-  a bad message and go on, if they can tell where it ends. All three then exit with 1.
+  a bad message and go on, if they can tell where it ends, as they can after a wrong checksum. All
+  three then exit with 1.
 - `rainjob show` indents at most 20 repeats, and cuts a name or a unit short after 200 bytes.
 - `rainjob stats` adds each 013011 to the last 001001 before it in the same bulletin. It stops, with no
   statistics, if a total can't be kept exactly in thousandths, or if the tables have let through

@@ -28,7 +28,7 @@ the details.
 | `rain_Tables_parse` | Reads and checks tables. Threads can share the result |
 | `rain_decode` | Turns one message into its codes and observations |
 | `rain_encode` | Turns codes and readings into one message |
-| `rain_message_size` | Finds where a message ends, in a file that has several |
+| `rain_message_size` | Finds where a message ends, in a file that has several. It ignores the checksum |
 | `rain_Problem_message` | Says in words why one of those calls failed |
 | `rain_Value_text`, `rain_Value_parse`, `rain_parse_code` | Convert to and from text, with no floats |
 | `rain_Amount_units_at` | Gives an amount at another scale, or fails if that wouldn't be exact |
@@ -72,8 +72,12 @@ With all of its changes added up, and before any widening, a field has to have 1
 from -18 to 18 and a reference from -2^56 to 2^56. Otherwise the message is refused.
 
 **A message** is `RAIN`, its whole size in 4 bytes, the number of codes in 2, the codes in 2 each
-(2 bits of F, 6 of XX and 8 of YYY), the fields, zeros up to a whole byte, and `7777`. Everything is
-written highest bit first. There's no checksum.
+(2 bits of F, 6 of XX and 8 of YYY), the fields, zeros up to a whole byte, a checksum in 4, and
+`7777`. Everything is written highest bit first, and the smallest message has 18 bytes.
+
+The checksum is the CRC-32 of zip and PNG, over every byte before it. `rain_decode` checks the marks
+and sizes first, then the checksum, and only then follows any code. The checksum isn't data, so it
+adds no room for a repeat's count, and it takes no steps.
 
 ## What's proved
 The claims on `decode` and `encode` are in [rain.stet](rain.stet). They use the format's rules, which
@@ -82,6 +86,8 @@ The claims on `decode` and `encode` are in [rain.stet](rain.stet). They use the 
 - **What's written comes back.** If `rain_encode` gives a message, `rain_decode` accepts it with the
   same tables and work limit, and gives every reading back in order: missing as missing, a trace as a
   trace, and a number as exactly that number, zero included.
+- **A message with any one bit or byte changed is refused** by `rain_decode`, wherever the change is.
+  The fault is `bad_checksum` exactly when the marks and sizes are right and the checksum isn't.
 - **The bytes hold the readings,** at the widths that the message declares. A field is all ones only
   if its reading is missing.
 - **`rain_decode` follows the format's rules on any bytes.** It accepts just the messages that they
@@ -108,6 +114,8 @@ rests on checking an answer at run time.
 ## What's only tested
 - That the format's rules in src/format.stet are the ones on this page. The library is compared with
   messages worked by hand, and with a separate plain reader on random tables and messages.
+- That wider damage is refused, as when a message is cut short and another ends where it would have.
+  About one such accident in four billion has the right checksum by chance.
 - Turning the tables' rows into entries and looking those up, and that good tables are accepted. The
   proofs hold for whatever entries were read.
 - The check, before any data is read, that a list's codes are known and that each repeat has a whole

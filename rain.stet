@@ -8,14 +8,15 @@ import ./src/code { Code }
 import ./src/decoder { Observation, as_entries, read_fields }
 import ./src/encoder { Reading, are_same, cells_for, fit_in_frame, write_fields }
 import ./src/format { entries_in }
-import ./src/frame { codes_in, is_framed }
+import ./src/frame { checksum_shows_change, codes_in, has_marks_and_sizes, is_framed }
 import ./src/problem { Problem }
 import ./src/tables { Tables }
 
 // A message's own codes, and the fields that they expand to, in order.
 pub data Bulletin { codes: List<Code>, observations: List<Observation> }
 
-// Decodes one whole message. The result can be used until the tables are freed.
+// Decodes one whole message. The result can be used until the tables are freed. It checks the marks
+// and sizes first, then the checksum, and only then follows any code.
 //
 // Each code takes one step of the work limit whenever it's followed, so that limit bounds both the
 // time and the number of observations.
@@ -23,7 +24,10 @@ export fn decode(tables: Tables, message: [u8], work_limit: Int) -> Bulletin fai
   from tables
 
   // It gives just what the format's rules give, and refuses just what they do, for the same reason.
-  claim if not is_framed(message) { fails }
+  claim if not is_framed(message) {
+    fails problem and (problem.fault is :bad_checksum) == has_marks_and_sizes(message)
+  }
+
   claim if is_framed(message) and entries_in(tables, message, work_limit) fails problem {
     fails problem
   }
@@ -53,6 +57,8 @@ pub proof fn damage_is_refused(tables: Tables, message: [u8], at: Int, byte: u8,
   require is_framed(message), 0 <= at < message.size, byte != message[at]
 
   claim decode(tables, message.with_item_at(at, byte), work_limit) fails
+
+  checksum_shows_change(message, at, byte)
 }
 
 // Writes one message. There has to be a reading for each field that the codes expand to, in order,

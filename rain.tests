@@ -1,5 +1,6 @@
 // Compares the library with a plain reader, on random tables and messages.
 
+import codec
 import random
 import ./src/value { Amount, Value }
 
@@ -106,8 +107,23 @@ fn plain_message(codes: [Int], bits: [Int]) -> List<u8> {
     body.push(u8(byte))
   }
 
-  concat(["RAIN", u32(14 + body.size).be_bytes(), u16(codes.size).be_bytes(), body, "7777"])
+  covered = concat(["RAIN", u32(18 + body.size).be_bytes(), u16(codes.size).be_bytes(), body])
+  concat([covered, plain_checksum(covered).be_bytes(), "7777"])
 }
+
+fn plain_checksum(bytes: [u8]) -> u32 {
+  var register: u32 = 0xffff_ffff
+  for byte in bytes {
+    register ^= byte
+    for _ in 0..8 {
+      register = (register >> 1) ^ (if register % 2 == 1 { 0xedb8_8320 } else { 0 })
+    }
+  }
+
+  ~register
+}
+
+expect plain_checksum("123456789") == 0xcbf4_3926
 
 // ## Random tables and messages
 // Element 0 is the count, and a sequence contains only those with lower numbers.
@@ -252,7 +268,7 @@ test "they agree on 500 more messages, most of which are valid" {
   expect valid > 300
 }
 
-// ## Damaged messages
+// ## Checksums and damaged messages
 
 const demo_tables: [u8] = embed "demo/tables.csv"
 
@@ -270,17 +286,38 @@ fn dry_days(tables: Tables, days: u8) -> List<u8> {
   encode(tables, codes, List.filled(days, tenths(13_011, 0)), 1000)
 }
 
+test "the checksum covers all that's before it, widenings included" {
+  tables = Tables.parse(demo_tables)
+  expect codec.hex(one_station(tables)) == "5241494e0000001a000201010d0ba3a283f01381267037373737"
+
+  wettest = [tenths(1001, 837_810), tenths(13_011, 6828)]
+  expect codec.hex(encode(tables, [1001, 13_011], wettest, 1000))
+    == "5241494e0000001e00048a0d0d0b01010d0ba3a2eab48981206137373737"
+  expect codec.hex(encode(tables, [], [], 0)) == "5241494e000000120000aac689bb37373737"
+}
+
+test "a code isn't followed until the checksum is found to be right" {
+  tables = Tables.parse(demo_tables)
+  var message = plain_message([1002], [])
+  expect seen_in(tables, message, 1000) fails Problem { fault: :unknown_code, .. }
+  message[12] ^= 1
+  expect seen_in(tables, message, 1000) fails Problem { fault: :bad_checksum, .. }
+}
+
 test "a flipped bit doesn't turn 12.5 mm into 217.3" {
   tables = Tables.parse(demo_tables)
   var message = one_station(tables)
   message[16] ^= 0x40
-  expect seen_in(tables, message, 1000) fails Problem { .. }
+  expect seen_in(tables, message, 1000) fails Problem { fault: :bad_checksum, .. }
 }
 
 test "the message after one that's cut short isn't read as its rain" {
   tables = Tables.parse(demo_tables)
   (month, day) = (dry_days(tables, 28), dry_days(tables, 1))
-  expect seen_in(tables, month[..month.size - day.size] + day, 1000) fails Problem { .. }
+  expect seen_in(tables, month[..month.size - day.size] + day, 1000) fails Problem {
+    fault: :bad_checksum,
+    ..,
+  }
 }
 
 test "a message with any one bit changed is refused" {

@@ -5,26 +5,36 @@
 //   2 bytes   how many codes it has
 //   2 each    the codes
 //   the rest  the fields, highest bit first, padded with zeros to a whole byte
+//   4 bytes   the CRC-32 of every byte before it
 //   4 bytes   "7777"
 
 must not panic
 
+import crc { crc32, crc32_of }
 import ./code { Code, from_bits, to_bits }
 import ./problem { Problem }
 
 const start_mark = "RAIN"
 const end_mark = "7777"
 const header_size = 10
-const min_size = header_size + 4
+const trailer_size = 8
+const min_size = header_size + trailer_size
 
 pub data Frame { codes: List<Code>, data: [u8] }
 
 // Whether the bytes are one whole frame, as it's drawn above.
 pub spec fn is_framed(message: [u8]) -> Bool {
-  message.size >= 14
+  has_marks_and_sizes(message)
+    and big_endian(message[message.size - 8..message.size - 4])
+      == crc32_of(0, message[..message.size - 8])
+}
+
+// The same, whatever the checksum is.
+pub spec fn has_marks_and_sizes(message: [u8]) -> Bool {
+  message.size >= 18
     and message[..4] == "RAIN".bytes
     and big_endian(message[4..8]) == message.size
-    and 14 + 2 * big_endian(message[8..10]) <= message.size
+    and 18 + 2 * big_endian(message[8..10]) <= message.size
     and message[message.size - 4..] == "7777".bytes
 }
 
@@ -37,7 +47,7 @@ pub spec fn codes_in(message: [u8]) -> List<Code> {
 pub spec fn data_in(message: [u8]) -> [u8] {
   require is_framed(message)
 
-  message[10 + 2 * big_endian(message[8..10])..message.size - 4]
+  message[10 + 2 * big_endian(message[8..10])..message.size - 8]
 }
 
 // F is the top two bits of the first byte, XX is its other six, and YYY is the second byte.
@@ -46,12 +56,13 @@ spec fn code_at(message: [u8], at: Int) -> Code {
   100_000 * u32(first / 64) + 1000 * u32(first % 64) + second
 }
 
-// Returns the size of the message that the bytes begin with, so that a file can hold several.
+// Returns the size of the message that the bytes begin with, so that a file can hold several. It
+// doesn't look at the checksum, so a caller can go on past a message that's damaged inside.
 export fn message_size(bytes: [u8]) -> Size fails Problem {
   claim if succeeds { min_size <= result <= bytes.size }
   claim if succeeds { result == big_endian(bytes[4..8]) }
   claim every size in 0..=bytes.size {
-    if is_framed(bytes[..size]) { succeeds and result == size }
+    if has_marks_and_sizes(bytes[..size]) { succeeds and result == size }
   }
 
   if not start_mark.bytes.starts_with(bytes.first_items(4)) {
@@ -66,6 +77,10 @@ export fn message_size(bytes: [u8]) -> Size fails Problem {
 
 pub fn unwrap(message: [u8]) -> Frame fails Problem {
   claim succeeds == is_framed(message)
+  claim if fails problem {
+    (problem.fault is :bad_checksum) == has_marks_and_sizes(message)
+  }
+
   claim if succeeds {
     result.codes == codes_in(message) and result.data == data_in(message)
   }
@@ -75,7 +90,11 @@ pub fn unwrap(message: [u8]) -> Frame fails Problem {
   if message_size(message) != message.size { fail Problem { fault: :bad_size } }
   code_count = Int(message.load_be16(8))
   data_start = header_size + 2 * code_count
-  data = message.slice(data_start, message.size - 4) else fail Problem { fault: :bad_size }
+  data_end = message.size - trailer_size
+  data = message.slice(data_start, data_end) else fail Problem { fault: :bad_size }
+  if message.load_be32(data_end) != crc32(0, message[..data_end]) {
+    fail Problem { fault: :bad_checksum }
+  }
 
   var codes = List<Code>()
   for i in 0..code_count {
@@ -87,7 +106,7 @@ pub fn unwrap(message: [u8]) -> Frame fails Problem {
 
 pub spec fn can_hold(codes: [Code], data_size: Int) -> Bool {
   codes.size <= 65_535
-    and 14 + 2 * codes.size + data_size < 1 << 32
+    and 18 + 2 * codes.size + data_size < 1 << 32
     and every code in codes { to_bits(code) is not none }
 }
 
@@ -115,6 +134,23 @@ pub fn wrap(codes: [Code], data: [u8]) -> List<u8> fails Problem {
   }
 
   message.extend(data)
+  message.put_be32(crc32(0, message))
   message.extend(end_mark)
   message
+}
+
+pub proof fn checksum_shows_change(message: [u8], at: Int, byte: u8) {
+  require is_framed(message), 0 <= at < message.size, byte != message[at]
+
+  spec damaged = message.with_item_at(at, byte)
+  claim not is_framed(damaged)
+
+  end = message.size - 8
+  if at < end {
+    prove damaged[..end] == message[..end].with_item_at(at, byte)
+    prove damaged[end..end + 4] == message[end..end + 4]
+    crc.crc32_shows_change(0, message[..end], at, byte)
+  } else {
+    prove damaged[..end] == message[..end]
+  }
 }

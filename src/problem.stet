@@ -42,6 +42,9 @@ pub table Fault            | reason: Str {
   too_precise              | "the reading has more decimals than its field"
   too_small                | "the reading is below the least value of its field"
   too_large                | "the reading wouldn't fit in the widest field"
+
+  // Messages again. A new fault goes last, so that the others keep their numbers in C.
+  bad_checksum             | "the message's checksum doesn't match its bytes"
 }
 
 // A fault, and as much as is known of where it is. It owns no memory, so C needn't free it.

@@ -97,6 +97,18 @@ static bool is_accepted(rain_Bytes message) {
   return true;
 }
 
+// Gives the message the checksum of what it now holds.
+static void reseal(uint8_t *message, size_t size) {
+  uint32_t crc = UINT32_MAX;
+  for (size_t at = 0; at < size - 8; at++) {
+    crc ^= message[at];
+    for (int bit = 0; bit < 8; bit++) crc = (crc >> 1) ^ (crc & 1 ? 0xedb88320 : 0);
+  }
+
+  for (int i = 0; i < 4; i++) message[size - 8 + i] = (uint8_t)(~crc >> (24 - 8 * i));
+}
+
+// Each change is refused as it is. With a right checksum, it goes on to the codes and the fields.
 static void test_every_change_of_one_byte(void) {
   rain_U8List message = round_trip(2, 9, false);
   uint8_t *damaged = malloc(message.size);
@@ -106,11 +118,14 @@ static void test_every_change_of_one_byte(void) {
     for (int byte = 0; byte < 256; byte++) {
       memcpy(damaged, message.data, message.size);
       damaged[at] = (uint8_t)byte;
+      EXPECT(is_accepted((rain_Bytes){damaged, message.size}) == (byte == message.data[at]));
+      reseal(damaged, message.size);
       accepted += is_accepted((rain_Bytes){damaged, message.size});
     }
   }
 
-  EXPECT(accepted > message.size && accepted < 256 * message.size);
+  // Resealing undoes the 4 * 255 changes to the checksum itself.
+  EXPECT(accepted > message.size + 4 * 255 && accepted < 256 * message.size);
   free(damaged);
   rain_drop_U8List(&message);
 }

@@ -18,6 +18,13 @@ refused() {
   test "$status" = 1
 }
 
+# Prints its input, and then the checksum of that and 7777. gzip ends with the same checksum, lowest
+# byte first, and a size.
+sealed() {
+  tee covered
+  printf "$(gzip < covered | tail -c 8 | od -An -to1 | awk '{ for (n = 4; n; n--) printf "\\%s", $n }')7777"
+}
+
 # What's shown can be written again, and gives the same bytes.
 "$rainjob" write tables.csv february.txt > february.rain
 "$rainjob" show tables.csv february.rain > shown.txt
@@ -70,16 +77,43 @@ printf '013011,rainfall,Precipita\347\343o,mm,1,0,12\n' > latin1.csv
 refused "latin1.csv: line 1: the text isn't UTF-8" show latin1.csv february.rain
 
 # This message has 101000 031001 013011, a count of 200 and no more data. Those after it are read.
-printf 'RAIN\0\0\0\25\0\3\101\0\37\1\15\13\3107777' | cat - february.rain > greedy.rain
+printf 'RAIN\0\0\0\31\0\3\101\0\37\1\15\13\310' | sealed | cat - february.rain > greedy.rain
 refused "greedy.rain: skipped the message at byte 0: code 101000: the repeat's count is beyond the remaining data" \
   show tables.csv greedy.rain
 diff shown.txt output
 
 head -c 70 february.rain > cut.rain
-refused 'cut.rain: stopped at byte 54: the message is cut short' show tables.csv cut.rain
+refused 'cut.rain: stopped at byte 58: the message is cut short' show tables.csv cut.rain
 
-# Whichever byte of a file is damaged, the job either succeeds quietly or says why it can't. A
-# sanitizer also exits with 1, so only the job's own complaints are allowed.
+heading=station,wet,dry,trace,missing,total,most
+row_a=83781,1,0,0,0,12.500,12.500
+printf 'bulletin 001001 013011\n001001 83781\n013011 12.5\n' > a.txt
+"$rainjob" write tables.csv a.txt > a.rain
+test "$(od -An -tx1 a.rain | tr -d ' \n')" = 5241494e0000001a000201010d0ba3a283f01381267037373737
+"$rainjob" stats tables.csv a.rain > stats.csv
+printf '%s\n' $heading $row_a | diff - stats.csv
+
+# One bit is flipped, which would make 12.5 mm 217.3. The message after it is still read.
+mismatch="skipped the message at byte 0: the message's checksum doesn't match its bytes"
+{ head -c 16 a.rain; printf '\303'; tail -c +18 a.rain; cat a.rain; } > flipped.rain
+refused "flipped.rain: $mismatch" stats tables.csv flipped.rain
+printf '%s\n' $heading $row_a | diff - output
+refused "flipped.rain: $mismatch" show tables.csv flipped.rain
+"$rainjob" show tables.csv a.rain | diff - output
+
+# A dry month is cut short, and the next message ends just where it would have.
+{ echo 'bulletin 101028 013011'; yes '013011 0' | head -n 28; } > month.txt
+printf 'bulletin 013011\n013011 0\n' > day.txt
+"$rainjob" write tables.csv month.txt > month.rain
+"$rainjob" write tables.csv day.txt > day.rain
+test "$(wc -c < month.rain)" -eq 64
+test "$(wc -c < day.rain)" -eq 22
+head -c 42 month.rain | cat - day.rain > spliced.rain
+refused "spliced.rain: $mismatch" stats tables.csv spliced.rain
+echo $heading | diff - output
+
+# The job either succeeds quietly or says why it can't. A sanitizer also exits with 1, so only the
+# job's own complaints are allowed.
 survives() {
   status=0
   "$rainjob" "$@" > output 2> errors || status=$?
@@ -87,11 +121,18 @@ survives() {
   if grep -v '^rainjob: ' errors; then exit 1; fi
 }
 
+# Whichever byte of a file is damaged, that's reported. If its two messages then get right
+# checksums, the damage reaches their codes and fields.
 for at in $(seq "$(wc -c < february.rain)"); do
   for byte in '\000' '\377'; do
     { head -c "$((at - 1))" february.rain; printf "$byte"; tail -c "+$((at + 1))" february.rain; } > damaged.rain
-    survives show tables.csv damaged.rain
-    survives stats tables.csv damaged.rain
+    { head -c 50 damaged.rain | sealed; tail -c +59 damaged.rain | head -c -8 | sealed; } > resealed.rain
+    for command in show stats; do
+      survives $command tables.csv damaged.rain
+      cmp -s damaged.rain february.rain || test -s errors
+      survives $command tables.csv resealed.rain
+      if grep checksum errors; then exit 1; fi
+    done
   done
 done
 

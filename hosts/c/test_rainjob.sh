@@ -93,6 +93,15 @@ test "$(od -An -tx1 a.rain | tr -d ' \n')" = 5241494e0000001a000201010d0ba3a283f
 "$rainjob" stats tables.csv a.rain > stats.csv
 printf '%s\n' $heading $row_a | diff - stats.csv
 
+# This was 682.8 mm before it was cut short.
+printf 'bulletin 001001 013011\n001001 83784\n013011 68' | cat a.txt - > cut.txt
+refused 'cut.txt: line 6 has no line ending' write tables.csv cut.txt
+cmp a.rain output
+printf '\r' >> cut.txt
+"$rainjob" write tables.csv cut.txt > both.rain
+"$rainjob" stats tables.csv both.rain > stats.csv
+printf '%s\n' $heading $row_a 83784,1,0,0,0,68.000,68.000 | diff - stats.csv
+
 # One bit is flipped, which would make 12.5 mm 217.3. The message after it is still read.
 mismatch="skipped the message at byte 0: the message's checksum doesn't match its bytes"
 { head -c 16 a.rain; printf '\303'; tail -c +18 a.rain; cat a.rain; } > flipped.rain

@@ -145,6 +145,29 @@ for at in $(seq "$(wc -c < february.rain)"); do
   done
 done
 
+# Wherever a report is cut, only messages of the whole report are written. If the cut is inside a
+# line, that line is named, and the bulletin in progress isn't written.
+printf '# Rain\nbulletin 013011\r013011 682.8\r\n\nbulletin 013011\n 013011 12.5 # mm\n \n# End\n' > whole.txt
+"$rainjob" write tables.csv whole.txt > whole.rain
+for size in $(seq 0 "$(wc -c < whole.txt)"); do
+  head -c "$size" whole.txt > cut.txt
+  survives write tables.csv cut.txt
+  head -c "$(wc -c < output)" whole.rain | cmp - output
+
+  sed 's/\r$//' cut.txt | tr '\r' '\n' > lines.txt
+  if test -n "$(tail -c 1 cut.txt | tr -d '\r\n')"; then
+    line=$(($(wc -l < lines.txt) + 1))
+    refused "cut.txt: line $line has no line ending" write tables.csv cut.txt
+    test "$(wc -c < output)" -eq "$((line > 5 ? 26 : 0))"
+  elif grep 'line ending' errors; then
+    exit 1
+  fi
+done
+
+: > empty.txt
+"$rainjob" write tables.csv empty.txt > empty.rain
+test ! -s empty.rain
+
 # The 21st code that the first message follows is its third rainfall.
 (
   export WORK_LIMIT=20

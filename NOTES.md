@@ -9,8 +9,6 @@
 - **Should a message name its tables?** It doesn't, so both sides have to use the same tables.
 - **Should a reading below its field's reference be written?** It's refused, since widening only adds
   room at the top. The demo's tables can't send -20.1 °C. That would need a new instruction.
-- **Should a report have to end with a line ending?** It needn't, since some editors leave that out.
-  So one that's cut inside its last number is accepted, and 682.8 can be written as 68.
 - **Should `rainjob stats` look for days that were sent twice?** It counts them twice, since nothing
   says which of two bulletins is the correction.
 - **Should one reading that `rainjob stats` can't add stop it?** It does, so a single 0.0001 mm leaves
@@ -48,11 +46,13 @@
 - One bad entry makes the whole tables fail, even if no message uses it. One bad code or field makes
   the whole message fail, and so does data after the last field, or padding that isn't zero.
 - In tables and reports, a line ends with LF, CR LF or CR, even inside quotes or a comment.
+- Every line of a report needs its ending, even a comment, but the last line of the tables doesn't. An
+  empty report is fine.
 - A number in text has a decimal point, and never a comma.
 - rainjob's work limit is 1,000,000 steps for each message, unless WORK_LIMIT sets another.
-- `rainjob write` stops at the first bad bulletin, or line with a zero byte. `show` and `stats` report
-  a bad message and go on, if they can tell where it ends, as they can after a wrong checksum. All
-  three then exit with 1.
+- `rainjob write` stops at the first bad bulletin, or line with a zero byte or no ending, and doesn't
+  write the bulletin in progress. `show` and `stats` report a bad message and go on, if they can tell
+  where it ends, as they can after a wrong checksum. All three then exit with 1.
 - `rainjob show` indents at most 20 repeats, and cuts a name or a unit short after 200 bytes.
 - `rainjob stats` adds each 013011 to the last 001001 before it in the same bulletin. It stops, with no
   statistics, if a total can't be kept exactly in thousandths, or if the tables have let through

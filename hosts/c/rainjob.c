@@ -60,7 +60,8 @@ static void print_problem(const char *path, const char *part, size_t at, rain_Pr
 
 // ---- Writing ----
 // In a report, a line of "bulletin" and codes begins a message, and each line after it has a code
-// and a value. A # begins a comment.
+// and a value. A # begins a comment. Every line needs its ending, since without one it may have been
+// cut short.
 
 typedef struct {
   size_t line;  // Zero before the first bulletin.
@@ -73,7 +74,7 @@ typedef struct {
 static const char blanks[] = " \t";
 
 // Like getline, except that a line ends with LF, CR LF or CR, and its ending is left out.
-static ssize_t read_line(char **line, size_t *capacity, FILE *file) {
+static ssize_t read_line(char **line, size_t *capacity, bool *has_ending, FILE *file) {
   size_t size = 0;
   int byte;
   for (;;) {
@@ -84,6 +85,7 @@ static ssize_t read_line(char **line, size_t *capacity, FILE *file) {
   }
 
   (*line)[size] = 0;
+  *has_ending = byte != EOF;
   if (byte == '\r' && (byte = getc(file)) != '\n') ungetc(byte, file);
   return ferror(file) || (feof(file) && !size) ? -1 : (ssize_t)size;
 }
@@ -139,12 +141,12 @@ static bool write_report(const rain_Tables *tables, const char *path) {
   Draft draft = {0};
   char *line = NULL;
   size_t capacity = 0;
-  bool is_ok = true;
+  bool is_ok = true, has_ending;
   ssize_t size;
-  for (size_t number = 1; is_ok && (size = read_line(&line, &capacity, report)) >= 0; number++) {
+  for (size_t number = 1; is_ok && (size = read_line(&line, &capacity, &has_ending, report)) >= 0; number++) {
     // C's strings end at a zero byte, which would cut a number short.
-    if (memchr(line, 0, (size_t)size)) {
-      fprintf(stderr, "rainjob: %s: line %zu has a zero byte\n", path, number);
+    if (!has_ending || memchr(line, 0, (size_t)size)) {
+      fprintf(stderr, "rainjob: %s: line %zu has %s\n", path, number, has_ending ? "a zero byte" : "no line ending");
       is_ok = false;
       break;
     }

@@ -52,7 +52,7 @@ for odd in '\n' '\r\n' '\r'; do
       awk -v odd="$odd" -v even="$even" '{ printf "%s%s", $0, NR % 2 ? odd : even }' > endings.txt
     "$rainjob" write tables.csv endings.txt | cmp - february.rain
 
-    printf "${odd}${odd}# A comment${even}oops" > endings.txt
+    printf "${odd}${odd}# A comment${even}oops${odd}" > endings.txt
     refused "endings.txt: line 4 isn't a bulletin's codes or one of its readings" write tables.csv endings.txt
   done
 done

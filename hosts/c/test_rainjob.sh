@@ -198,6 +198,16 @@ station,wet,dry,trace,missing,total,most
 missing,1,0,0,0,1.000,1.000
 END
 
+# A reading that's too fine to add costs only its own station its row.
+inexact="its total can't be kept exactly in thousandths"
+{
+  echo 'bulletin 207003 102003 001001 013011'
+  printf '001001 %s\n013011 %s\n' 82331 4 82331 0.0254 83781 12.5
+} > inch.txt
+"$rainjob" write tables.csv inch.txt > inch.rain
+refused "stats: no row for station 82331: $inexact" stats tables.csv inch.rain
+printf '%s\n' $heading $row_a | diff - output
+
 printf 'bulletin 207003 013011\n013011 0.0001\n' > finest.txt
 "$rainjob" write tables.csv finest.txt > finest.rain
 refused "stats: a station's total can't be kept exactly in thousandths" stats tables.csv finest.rain

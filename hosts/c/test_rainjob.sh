@@ -253,6 +253,54 @@ printf 'bulletin 001001\n001001 1.5\n' > kinds.txt
 "$rainjob" write kinds.csv kinds.txt > kinds.rain
 refused "stats: a station's number isn't a whole number of 64 bits" stats kinds.csv kinds.rain
 
+# Whatever is odd about a station, and wherever that comes, it's named once and the other rows are
+# just as they'd be without it. These tables let any of it through.
+printf '001001,measure,Station,,1,-100,17\n013011,measure,Rain,mm,4,-10,17\n' > loose.csv
+printf 'bulletin 013011\n013011 3\n' > others.txt
+printf 'bulletin 001001 013011 013011\n001001 %s\n013011 1\n013011 2\n' 1 15 2 1 >> others.txt
+"$rainjob" write loose.csv others.txt > others.rain
+"$rainjob" stats loose.csv others.rain > others.csv
+
+# Takes the station, the reason, and the odd bulletin's codes and readings. That's tried before,
+# between and after the others, once and twice, and with a good reading of station 7 at both ends.
+costs_one_row() {
+  printf "bulletin $3\n" > odd.txt
+  for line in 0 2 6 10 14 18; do
+    for middle in odd.txt 'odd.txt odd.txt'; do
+      { head -n $line others.txt; cat $middle; tail -n +$((line + 1)) others.txt; } > mixed.txt
+      if test "$1" = 7; then cat seven.txt mixed.txt seven.txt; else cat mixed.txt; fi > all.txt
+      "$rainjob" write loose.csv all.txt > all.rain
+      refused "stats: no row for station $1: $2" stats loose.csv all.rain
+      diff others.csv output
+    done
+  done
+}
+
+printf 'bulletin 001001 013011\n001001 7\n013011 5\n' > seven.txt
+not_whole="its number isn't a whole number of 64 bits"
+costs_one_row 7 "$inexact" '001001 013011\n001001 7\n013011 0.0001'
+costs_one_row 7 "$inexact" '001001 013011 013011\n001001 7\n013011 0.0254\n013011 0.0246'
+costs_one_row 7 "$inexact" '001001 202110 013011\n001001 7\n013011 10000000000000000'
+costs_one_row 7 "$inexact" '001001 202110 013011 013011\n001001 7\n013011 5000000000000000\n013011 5000000000000000'
+costs_one_row 7 'its rainfall is negative' '001001 013011\n001001 7\n013011 -0.001'
+costs_one_row 7 'its rainfall is negative' '001001 013011 013011\n001001 7\n013011 -0.001\n013011 0.0001'
+costs_one_row 1.5 "$not_whole" '001001 013011\n001001 1.5\n013011 9'
+costs_one_row -1.5 "$not_whole" '001001 013011\n001001 -1.5\n013011 -0.001'
+costs_one_row 1.5 "$not_whole" '001001 013011 207001 001001 013011\n001001 1.5\n013011 9\n001001 1.5\n013011 9'
+costs_one_row 15000000000000000000 "$not_whole" \
+  '202109 001001 202110 001001 202000 013011\n001001 15000000000000000000\n001001 15000000000000000000\n013011 9'
+
+# In one bulletin, an odd station's rain doesn't go to the one before it, or hide the one after it.
+{
+  echo 'bulletin 102005 001001 013011'
+  printf '001001 %s\n013011 %s\n' 1 1 2.5 9 3 -0.001 4 0.0001 5 2
+} > several.txt
+"$rainjob" write loose.csv several.txt > several.rain
+refused "stats: no row for station 3: its rainfall is negative
+rainjob: stats: no row for station 4: $inexact
+rainjob: stats: no row for station 2.5: $not_whole" stats loose.csv several.rain
+printf '%s\n' $heading 1,1,0,0,0,1.000,1.000 5,1,0,0,0,2.000,2.000 | diff - output
+
 # A bulletin can have 200,000 stations, though the tables' count stops at 254.
 awk 'BEGIN {
   print "bulletin 102000 031001 001001 013011\n031001 200000"

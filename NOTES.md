@@ -11,8 +11,6 @@
   room at the top. The demo's tables can't send -20.1 °C. That would need a new instruction.
 - **Should `rainjob stats` look for days that were sent twice?** It counts them twice, since nothing
   says which of two bulletins is the correction.
-- **Should one reading that `rainjob stats` can't add stop it?** It does, so a single 0.0001 mm leaves
-  every station without statistics. It could skip that bulletin instead.
 - **Should the work limit be for a whole file?** It's for each message. With hostile tables, a message
   of 16 bytes can use all of it, so a megabyte of those takes about ten minutes to refuse.
 - **Will tables or reports come from a spreadsheet?** Rows that are padded with empty cells are
@@ -26,6 +24,7 @@
 5. A repeat count beyond the remaining data or the work limit is refused.
 6. No message or table, however damaged, crashes or hangs the batch job.
 7. A message with any one bit changed, anywhere, is refused.
+8. One station's odd reading never changes or removes another station's row.
 
 ## Other rules
 - A trace is refused in any field but rainfall, and negative rainfall is refused.
@@ -54,6 +53,10 @@
   write the bulletin in progress. `show` and `stats` report a bad message and go on, if they can tell
   where it ends, as they can after a wrong checksum. All three then exit with 1.
 - `rainjob show` indents at most 20 repeats, and cuts a name or a unit short after 200 bytes.
-- `rainjob stats` adds each 013011 to the last 001001 before it in the same bulletin. It stops, with no
-  statistics, if a total can't be kept exactly in thousandths, or if the tables have let through
-  negative rainfall or a station that isn't a whole number.
+- `rainjob stats` adds each 013011 to the last 001001 before it in the same bulletin. With none,
+  or a missing one, it goes in the row `missing`. A station that's a trace has the row `trace`.
+- A station loses its row if it has negative rainfall, or a total that can't be kept exactly in
+  thousandths. One finer reading is enough, even if another would make up the difference. A station
+  number that isn't a whole number of 64 bits gets no row either, with or without rainfall. Standard
+  error names each such station once, with the first reason. The other rows are printed, and the exit
+  is 1.

@@ -252,32 +252,48 @@ enum { STATION_CODE = 1001, RAINFALL_CODE = 13011 };
 enum { TOTAL_SCALE = 3 };
 
 typedef struct {
-  rain_Value id;  // It's at scale 0, or missing for rainfall that has no station before it.
+  rain_Value id;  // It's missing for rainfall that has no station before it.
+  const char *fault;  // The first reason why it can't have a row, if there is one.
   int64_t wet, dry, traces, missing, total, most;
 } Station;
 
 // A search tree, which lasts until the job exits.
 static void *stations;
+static bool is_any_row_lost;
 
 static int compare_stations(const void *left, const void *right) {
   rain_Value a = ((const Station *)left)->id, b = ((const Station *)right)->id;
   if (a.kind != rain_Value_amount || b.kind != rain_Value_amount) return b.kind - a.kind;
+  if (a.amount.scale != b.amount.scale) return a.amount.scale - b.amount.scale;
   return (a.amount.units > b.amount.units) - (a.amount.units < b.amount.units);
 }
 
-static Station *find_station(rain_Value id) {
-  if (id.kind == rain_Value_amount) {
-    rain_IntOrInexact number = rain_Amount_units_at(&id.amount, 0);
-    if (number.kind != rain_IntOrInexact_ok) die("stats", "a station's number isn't a whole number of 64 bits");
-    id.amount = (rain_Amount){.units = number.ok, .scale = 0};
-  }
+// Gives equal numbers the same units and scale. That scale is 0 just for a whole number of 64 bits.
+static rain_Amount normalized(rain_Amount number) {
+  rain_IntOrInexact whole = rain_Amount_units_at(&number, 0);
+  if (whole.kind == rain_IntOrInexact_ok) return (rain_Amount){.units = whole.ok, .scale = 0};
 
+  for (; number.units % 10 == 0; number.scale--) number.units /= 10;
+  return number;
+}
+
+static void lose_row(Station *station, const char *fault) {
+  if (!station->fault) station->fault = fault;
+  is_any_row_lost = true;
+}
+
+static Station *find_station(rain_Value id) {
+  if (id.kind == rain_Value_amount) id.amount = normalized(id.amount);
   Station **found = tfind(&(Station){.id = id}, &stations, compare_stations);
   if (found) return *found;
 
   Station *station = malloc(sizeof *station);
   if (station) *station = (Station){.id = id};
   if (!station || !tsearch(station, &stations, compare_stations)) die("stats", "out of memory");
+  if (id.kind == rain_Value_amount && id.amount.scale != 0) {
+    lose_row(station, "its number isn't a whole number of 64 bits");
+  }
+
   return station;
 }
 
@@ -289,11 +305,12 @@ static void add_rainfall(Station *station, rain_Value value) {
   } else if (value.amount.units == 0) {
     station->dry++;
   } else if (value.amount.units < 0) {
-    die("stats", "rainfall is negative");
+    lose_row(station, "its rainfall is negative");
   } else {
     rain_IntOrInexact units = rain_Amount_units_at(&value.amount, TOTAL_SCALE);
     if (units.kind != rain_IntOrInexact_ok || __builtin_add_overflow(station->total, units.ok, &station->total)) {
-      die("stats", "a station's total can't be kept exactly in thousandths");
+      lose_row(station, "its total can't be kept exactly in thousandths");
+      return;
     }
 
     station->wet++;
@@ -327,6 +344,13 @@ static void print_station(const void *node, VISIT visit, int depth) {
   if (visit != postorder && visit != leaf) return;
 
   const Station *each = *(Station *const *)node;
+  if (each->fault) {
+    fputs("rainjob: stats: no row for station ", stderr);
+    print_text(stderr, rain_Value_text(&each->id));
+    fprintf(stderr, ": %s\n", each->fault);
+    return;
+  }
+
   print_text(stdout, rain_Value_text(&each->id));
   printf(",%" PRId64 ",%" PRId64 ",%" PRId64 ",%" PRId64, each->wet, each->dry, each->traces, each->missing);
   print_rainfall(each, each->total);
@@ -367,5 +391,5 @@ int main(int argc, char **argv) {
   if (is_stats) print_stats();
   rain_drop_Tables(&tables.ok);
   if (fflush(stdout) != 0 || ferror(stdout)) die("standard output", "can't write it");
-  return is_ok ? 0 : 1;
+  return is_ok && !is_any_row_lost ? 0 : 1;
 }

@@ -210,13 +210,14 @@ printf '%s\n' $heading $row_a | diff - output
 
 printf 'bulletin 207003 013011\n013011 0.0001\n' > finest.txt
 "$rainjob" write tables.csv finest.txt > finest.rain
-refused "stats: a station's total can't be kept exactly in thousandths" stats tables.csv finest.rain
+refused "stats: no row for station missing: $inexact" stats tables.csv finest.rain
+echo $heading | diff - output
 
 # Tables can make 013011 a measure, as they might to copy BUFR's, where -0.1 stands for a trace.
 sed 's/^013011,.*/013011,measure,Rain,mm,1,-1,14/' tables.csv > measures.csv
 printf 'bulletin 013011 013011\n013011 0.1\n013011 -0.1\n' > negative.txt
 "$rainjob" write measures.csv negative.txt > negative.rain
-refused 'stats: rainfall is negative' stats measures.csv negative.rain
+refused 'stats: no row for station missing: its rainfall is negative' stats measures.csv negative.rain
 
 # If they make the station a measure, a change of precision gives 8378 the units of 83780.
 sed 's/^001001,identifier/001001,measure/' tables.csv > measures.csv
@@ -251,7 +252,7 @@ done
 printf '001001,measure,Station,,1,0,17\n' > kinds.csv
 printf 'bulletin 001001\n001001 1.5\n' > kinds.txt
 "$rainjob" write kinds.csv kinds.txt > kinds.rain
-refused "stats: a station's number isn't a whole number of 64 bits" stats kinds.csv kinds.rain
+refused "stats: no row for station 1.5: its number isn't a whole number of 64 bits" stats kinds.csv kinds.rain
 
 # Whatever is odd about a station, and wherever that comes, it's named once and the other rows are
 # just as they'd be without it. These tables let any of it through.

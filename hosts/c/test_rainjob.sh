@@ -93,6 +93,14 @@ test "$(od -An -tx1 a.rain | tr -d ' \n')" = 5241494e0000001a000201010d0ba3a283f
 "$rainjob" stats tables.csv a.rain > stats.csv
 printf '%s\n' $heading $row_a | diff - stats.csv
 
+# Some editors begin a file with a byte order mark.
+mark='\357\273\277'
+printf $mark | cat - a.txt > marked.txt
+"$rainjob" write tables.csv marked.txt | cmp - a.rain
+{ head -n 1 a.txt; printf $mark; tail -n +2 a.txt; } > marked.txt
+refused "marked.txt: line 2 isn't a bulletin's codes or one of its readings" write tables.csv marked.txt
+test ! -s output
+
 # This was 682.8 mm before it was cut short.
 printf 'bulletin 001001 013011\n001001 83784\n013011 68' | cat a.txt - > cut.txt
 refused 'cut.txt: line 6 has no line ending' write tables.csv cut.txt

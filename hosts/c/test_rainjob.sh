@@ -176,6 +176,32 @@ done
 "$rainjob" write tables.csv empty.txt > empty.rain
 test ! -s empty.rain
 
+# A mark at the start changes nothing, whatever follows it, and even in a pipe.
+for size in $(seq 0 30) "$(wc -c < whole.txt)"; do
+  for report in whole.txt a.txt; do
+    head -c "$size" $report > start.txt
+    survives write tables.csv /dev/stdin < start.txt
+    cat output errors > unmarked
+    printf $mark | cat - start.txt | survives write tables.csv /dev/stdin
+    cat output errors | cmp - unmarked
+  done
+done
+
+# Anywhere else it's refused, and so are a second mark and a part of one.
+for size in $(seq 1 "$(wc -c < a.txt)"); do
+  { head -c "$size" a.txt; printf $mark; tail -c "+$((size + 1))" a.txt; } > marked.txt
+  survives write tables.csv marked.txt
+  test -s errors
+  test ! -s output
+done
+
+for start in $mark$mark '\357' '\357\273' "\n$mark"; do
+  printf "$start" | cat - a.txt > marked.txt
+  survives write tables.csv marked.txt
+  test -s errors
+  test ! -s output
+done
+
 # The 21st code that the first message follows is its third rainfall.
 (
   export WORK_LIMIT=20

@@ -14,7 +14,7 @@
 - **Should the work limit be for a whole file?** It's for each message. With hostile tables, a message
   of 16 bytes can use all of it, so a megabyte of those takes about ten minutes to refuse.
 - **Will tables or reports come from a spreadsheet?** Rows that are padded with empty cells are
-  refused, as are a blank next to a cell's quotes and a report that begins with a byte order mark.
+  refused, as is a blank next to a cell's quotes.
 
 ## Rules that must always hold
 1. Missing rainfall, a trace of rain and zero are never mistaken for one another.
@@ -47,6 +47,7 @@
 - In tables and reports, a line ends with LF, CR LF or CR, even inside quotes or a comment.
 - Every line of a report needs its ending, even a comment, but the last line of the tables doesn't. An
   empty report is fine.
+- One byte order mark is skipped at the very start of the tables or a report, and nowhere else.
 - A number in text has a decimal point, and never a comma.
 - rainjob's work limit is 1,000,000 steps for each message, unless WORK_LIMIT sets another.
 - `rainjob write` stops at the first bad bulletin, or line with a zero byte or no ending, and doesn't

@@ -72,6 +72,7 @@ typedef struct {
 } Draft;
 
 static const char blanks[] = " \t";
+static const char byte_order_mark[] = "\xef\xbb\xbf";
 
 // Like getline, except that a line ends with LF, CR LF or CR, and its ending is left out.
 static ssize_t read_line(char **line, size_t *capacity, bool *has_ending, FILE *file) {
@@ -144,6 +145,9 @@ static bool write_report(const rain_Tables *tables, const char *path) {
   bool is_ok = true, has_ending;
   ssize_t size;
   for (size_t number = 1; is_ok && (size = read_line(&line, &capacity, &has_ending, report)) >= 0; number++) {
+    size_t skipped = number == 1 && strncmp(line, byte_order_mark, 3) == 0 ? 3 : 0;
+    if ((size_t)size == skipped) continue;  // The line is empty, or the report has nothing but the mark.
+
     // C's strings end at a zero byte, which would cut a number short.
     if (!has_ending || memchr(line, 0, (size_t)size)) {
       fprintf(stderr, "rainjob: %s: line %zu has %s\n", path, number, has_ending ? "a zero byte" : "no line ending");
@@ -152,7 +156,7 @@ static bool write_report(const rain_Tables *tables, const char *path) {
     }
 
     line[strcspn(line, "#")] = 0;
-    char *first = strtok(line, blanks);
+    char *first = strtok(line + skipped, blanks);
     if (!first) continue;
 
     if (strcmp(first, "bulletin") == 0) {

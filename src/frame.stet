@@ -142,15 +142,9 @@ pub fn wrap(codes: [Code], data: [u8]) -> List<u8> fails Problem {
 pub proof fn checksum_shows_change(message: [u8], at: Int, byte: u8) {
   require is_framed(message), 0 <= at < message.size, byte != message[at]
 
-  spec damaged = message.with_item_at(at, byte)
-  claim not is_framed(damaged)
+  claim not is_framed(message.with_item_at(at, byte))
 
+  // A change from `end` on is to the checksum itself, or to the end mark.
   end = message.size - 8
-  if at < end {
-    prove damaged[..end] == message[..end].with_item_at(at, byte)
-    prove damaged[end..end + 4] == message[end..end + 4]
-    crc.crc32_shows_change(0, message[..end], at, byte)
-  } else {
-    prove damaged[..end] == message[..end]
-  }
+  if at < end { crc.crc32_shows_change(0, message[..end], at, byte) }
 }

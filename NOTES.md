@@ -1,20 +1,7 @@
 # Notes
 
 ## Open questions
-- **SPEC.md gives no byte layout, table layout or list of instructions.** They are defined here,
-  close to BUFR, but this isn't BUFR. If the team already has bulletins or tables, compare them with
-  this format before relying on it.
-- **Should a reading with more decimals than its field be rounded?** It's refused, since rounding
-  could turn 0.04 mm into a dry day. The caller can ask for more precision in its codes.
-- **Should a message name its tables?** It doesn't, so both sides have to use the same tables.
-- **Should a reading below its field's reference be written?** It's refused, since widening only adds
-  room at the top. The demo's tables can't send -20.1 °C. That would need a new instruction.
-- **Should `rainjob stats` look for days that were sent twice?** It counts them twice, since nothing
-  says which of two bulletins is the correction.
-- **Should the work limit be for a whole file?** It's for each message. With hostile tables, a message
-  of 16 bytes can use all of it, so a megabyte of those takes about ten minutes to refuse.
-- **Will tables or reports come from a spreadsheet?** Rows that are padded with empty cells are
-  refused, as is a blank next to a cell's quotes.
+None.
 
 ## Rules that must always hold
 1. Missing rainfall, a trace of rain and zero are never mistaken for one another.
@@ -28,6 +15,7 @@
 
 ## Other rules
 - A trace is refused in any field but rainfall, and negative rainfall is refused.
+- A reading with more decimals than its field is refused, and never rounded.
 - Widening only adds room at the top. A reading below its field's reference is refused, as is one
   that would need more than 56 bits.
 - The writer widens only the elements that need it, by as few bits as will do. Counts and identifiers
@@ -44,12 +32,15 @@
   message. Changes of different kinds add up.
 - One bad entry makes the whole tables fail, even if no message uses it. One bad code or field makes
   the whole message fail, and so does data after the last field, or padding that isn't zero.
+- Tables are plain text. A row that's padded with empty cells is refused, as is a blank next to a
+  cell's quotes.
 - In tables and reports, a line ends with LF, CR LF or CR, even inside quotes or a comment.
 - Every line of a report needs its ending, even a comment, but the last line of the tables doesn't. An
   empty report is fine.
 - One byte order mark is skipped at the very start of the tables or a report, and nowhere else.
 - A number in text has a decimal point, and never a comma.
-- rainjob's work limit is 1,000,000 steps for each message, unless WORK_LIMIT sets another.
+- rainjob's work limit is 1,000,000 steps for each message, unless WORK_LIMIT sets another. There's
+  none for a whole file.
 - `rainjob write` stops at the first bad bulletin, or line with a zero byte or no ending, and doesn't
   write the bulletin in progress. `show` and `stats` report a bad message and go on, if they can tell
   where it ends, as they can after a wrong checksum. All three then exit with 1.

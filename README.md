@@ -79,6 +79,13 @@ The checksum is the CRC-32 of zip and PNG, over every byte before it. `rain_deco
 and sizes first, then the checksum, and only then follows any code. The checksum isn't data, so it
 adds no room for a repeat's count, and it takes no steps.
 
+## Limits
+- **A message doesn't name its tables.** Both sides have to use the same ones. With others, a message
+  can give wrong readings with no warning, and its checksum is still right.
+- **A day that's sent twice counts twice** in `rainjob stats`.
+- A file or a report that's cut exactly between two bulletins looks whole, since nothing says how many
+  it should have.
+
 ## What's proved
 The claims on `decode` and `encode` are in [rain.stet](rain.stet). They use the format's rules, which
 [src/format.stet](src/format.stet) states for proofs.
@@ -127,6 +134,8 @@ rests on checking an answer at run time.
 - How long a call takes. One message of 3 million readings is written and read back, and so is one
   that's 16,384 sequences deep.
 - A number's digits as text, and the C programs, which run under sanitizers, on damaged files too.
+  That includes refusing a report that's cut inside a line, and that one station's odd reading leaves
+  the other stations' rows alone.
 
 ## What's checked at run time
 A value from C is checked as it comes in, and one whose `kind` is none of the three aborts.

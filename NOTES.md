@@ -12,6 +12,11 @@ None.
 6. No message or table, however damaged, crashes or hangs the batch job.
 7. A message with any one bit changed, anywhere, is refused.
 8. One station's odd reading never changes or removes another station's row.
+9. The daily record depends only on which bulletins were added. Their order, and how often each comes,
+   never change it.
+10. A day's rain is always a reading that was sent for that station and date, exactly. Where the
+    readings that count differ, none is chosen.
+11. One station's readings never change another station's entries in the record, or its rows.
 
 ## Other rules
 - A trace is refused in any field but rainfall, and negative rainfall is refused.
@@ -52,3 +57,18 @@ None.
   number that isn't a whole number of 64 bits gets no row either, with or without rainfall. Standard
   error names each such station once, with the first reason. The other rows are printed, and the exit
   is 1.
+- The daily record dates each 013011 by the last 001001, 004001, 004002, 004003 and 008192 before it in
+  the same bulletin. Each lasts until the next of its own code, so a correction number carries on past
+  a new station. With no correction number, or a missing one, it's 0.
+- A reading is left out unless those five are whole numbers of 64 bits, at whatever scale, and give a
+  Gregorian date in the years 1 to 9999. So a trace in any of them leaves it out, but a negative station
+  or correction doesn't. A missing reading that's left out isn't counted.
+- Only the readings with a day's highest correction number count. If all are missing, so is the day.
+  Otherwise those that aren't have to agree by exact value, and the one at the finest scale is kept. If
+  any two differ, as a trace and zero do, the day is disputed.
+- `rainjob days` and `months` treat a bad message as `stats` does, and it adds nothing to the record.
+  They name each disputed day once, even in a month that loses its row, and each message with readings
+  left out, every time that it comes. They print all other rows, and exit with 1 if anything was named.
+- `rainjob months` counts a day that was never sent as missing, and totals as `stats` does, taking a
+  disputed day as missing. Settled rain that would cost a station its row in `stats` costs it only that
+  month's, with the reason of the earliest such day. `days` prints that rain like any other.

@@ -3,6 +3,7 @@
 004001,identifier,Year,,0,0,12
 004002,identifier,Month,,0,0,4
 004003,identifier,Day,,0,0,6
+008192,identifier,Correction,,0,0,4
 012101,measure,Temperatura máxima,°C,1,-200,10
 013011,rainfall,Precipitação,mm,1,0,12
 031001,count,Count,,0,0,8

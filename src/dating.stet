@@ -51,7 +51,7 @@ fn correction_number(value: Value) -> Int? {
 
 // Returns the readings that can be dated, and how many of the others aren't missing. Senders pad
 // February to 31 days with missing ones.
-pub fn date_readings(observations: [Observation]) -> (List<DatedReading>, Int) {
+pub fn date_readings(observations: [Observation]) -> (List<DatedReading>, Size) {
   var heading = Heading {}, readings = List<DatedReading>(), left_out = 0
   for each in observations {
     match each.code {

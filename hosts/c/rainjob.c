@@ -182,9 +182,30 @@ static bool write_report(const rain_Tables *tables, const char *path) {
 
 // ---- Reading ----
 
-// Visits each message in a file, and returns whether all were good. It goes on past one that can't
-// be decoded, as long as it can tell where that one ends.
-static bool each_bulletin(const rain_Tables *tables, const char *path, void (*visit)(const rain_Bulletin *)) {
+typedef struct {
+  const rain_Tables *tables;
+  const char *path;
+  size_t at;  // Where it starts in that file.
+  rain_Bytes bytes;
+} Message;
+
+static bool skip(const Message *message, rain_Problem problem) {
+  print_problem(message->path, "skipped the message at byte", message->at, problem);
+  return false;
+}
+
+static bool with_bulletin(const Message *message, void (*visit)(const rain_Bulletin *)) {
+  rain_BulletinOrProblem bulletin = rain_decode(message->tables, message->bytes, work_limit);
+  if (bulletin.kind == rain_BulletinOrProblem_failed) return skip(message, bulletin.failed);
+
+  visit(&bulletin.ok);
+  rain_drop_Bulletin(&bulletin.ok);
+  return true;
+}
+
+// Visits each message in a file, and returns whether all were good. It goes on past one that isn't,
+// as long as it can tell where that one ends.
+static bool each_message(const rain_Tables *tables, const char *path, bool (*visit)(const Message *)) {
   rain_Bytes file = read_file(path);
   bool is_ok = true;
   for (size_t at = 0; at < file.size;) {
@@ -195,15 +216,7 @@ static bool each_bulletin(const rain_Tables *tables, const char *path, void (*vi
       break;
     }
 
-    rain_BulletinOrProblem bulletin = rain_decode(tables, (rain_Bytes){file.data + at, (size_t)size.ok}, work_limit);
-    if (bulletin.kind == rain_BulletinOrProblem_failed) {
-      print_problem(path, "skipped the message at byte", at, bulletin.failed);
-      is_ok = false;
-    } else {
-      visit(&bulletin.ok);
-      rain_drop_Bulletin(&bulletin.ok);
-    }
-
+    is_ok &= visit(&(Message){tables, path, at, {file.data + at, (size_t)size.ok}});
     at += (size_t)size.ok;
   }
 
@@ -247,6 +260,10 @@ static void show(const rain_Bulletin *bulletin) {
   }
 }
 
+static bool show_message(const Message *message) { return with_bulletin(message, show); }
+
+static bool show_file(const rain_Tables *tables, const char *path) { return each_message(tables, path, show_message); }
+
 // ---- Statistics ----
 
 // C would read a code with its leading zeros as octal. The tables may give these any kind.
@@ -256,9 +273,13 @@ enum { STATION_CODE = 1001, RAINFALL_CODE = 13011 };
 enum { TOTAL_SCALE = 3 };
 
 typedef struct {
-  rain_Value id;  // It's missing for rainfall that has no station before it.
   const char *fault;  // The first reason why it can't have a row, if there is one.
   int64_t wet, dry, traces, missing, total, most;
+} Tally;
+
+typedef struct {
+  rain_Value id;  // It's missing for rainfall that has no station before it.
+  Tally tally;
 } Station;
 
 // A search tree, which lasts until the job exits.
@@ -281,8 +302,8 @@ static rain_Amount normalized(rain_Amount number) {
   return number;
 }
 
-static void lose_row(Station *station, const char *fault) {
-  if (!station->fault) station->fault = fault;
+static void lose_row(Tally *tally, const char *fault) {
+  if (!tally->fault) tally->fault = fault;
   is_any_row_lost = true;
 }
 
@@ -295,30 +316,30 @@ static Station *find_station(rain_Value id) {
   if (station) *station = (Station){.id = id};
   if (!station || !tsearch(station, &stations, compare_stations)) die("stats", "out of memory");
   if (id.kind == rain_Value_amount && id.amount.scale != 0) {
-    lose_row(station, "its number isn't a whole number of 64 bits");
+    lose_row(&station->tally, "its number isn't a whole number of 64 bits");
   }
 
   return station;
 }
 
-static void add_rainfall(Station *station, rain_Value value) {
+static void add_rainfall(Tally *tally, rain_Value value) {
   if (value.kind == rain_Value_missing) {
-    station->missing++;
+    tally->missing++;
   } else if (value.kind == rain_Value_trace) {
-    station->traces++;
+    tally->traces++;
   } else if (value.amount.units == 0) {
-    station->dry++;
+    tally->dry++;
   } else if (value.amount.units < 0) {
-    lose_row(station, "its rainfall is negative");
+    lose_row(tally, "its rainfall is negative");
   } else {
     rain_IntOrInexact units = rain_Amount_units_at(&value.amount, TOTAL_SCALE);
-    if (units.kind != rain_IntOrInexact_ok || __builtin_add_overflow(station->total, units.ok, &station->total)) {
-      lose_row(station, "its total can't be kept exactly in thousandths");
+    if (units.kind != rain_IntOrInexact_ok || __builtin_add_overflow(tally->total, units.ok, &tally->total)) {
+      lose_row(tally, "its total can't be kept exactly in thousandths");
       return;
     }
 
-    station->wet++;
-    if (units.ok > station->most) station->most = units.ok;
+    tally->wet++;
+    if (units.ok > tally->most) tally->most = units.ok;
   }
 }
 
@@ -330,15 +351,15 @@ static void add_to_stats(const rain_Bulletin *bulletin) {
     if (each->code == STATION_CODE) station = find_station(each->value);
     if (each->code != RAINFALL_CODE) continue;
     if (!station) station = find_station((rain_Value){.kind = rain_Value_missing});
-    add_rainfall(station, each->value);
+    add_rainfall(&station->tally, each->value);
   }
 }
 
 // A station with nothing but gaps has no total, and one whose only rain was a trace isn't shown as dry.
-static void print_rainfall(const Station *station, int64_t units) {
+static void print_rainfall(const Tally *tally, int64_t units) {
   rain_Value value = {.kind = rain_Value_amount, .amount = {.units = units, .scale = TOTAL_SCALE}};
-  if (!station->wet && station->traces) value.kind = rain_Value_trace;
-  if (!station->wet && !station->traces && !station->dry) value.kind = rain_Value_missing;
+  if (!tally->wet && tally->traces) value.kind = rain_Value_trace;
+  if (!tally->wet && !tally->traces && !tally->dry) value.kind = rain_Value_missing;
   putchar(',');
   print_text(stdout, rain_Value_text(&value));
 }
@@ -347,30 +368,46 @@ static void print_station(const void *node, VISIT visit, int depth) {
   (void)depth;
   if (visit != postorder && visit != leaf) return;
 
-  const Station *each = *(Station *const *)node;
+  const Station *station = *(Station *const *)node;
+  const Tally *each = &station->tally;
   if (each->fault) {
     fputs("rainjob: stats: no row for station ", stderr);
-    print_text(stderr, rain_Value_text(&each->id));
+    print_text(stderr, rain_Value_text(&station->id));
     fprintf(stderr, ": %s\n", each->fault);
     return;
   }
 
-  print_text(stdout, rain_Value_text(&each->id));
+  print_text(stdout, rain_Value_text(&station->id));
   printf(",%" PRId64 ",%" PRId64 ",%" PRId64 ",%" PRId64, each->wet, each->dry, each->traces, each->missing);
   print_rainfall(each, each->total);
   print_rainfall(each, each->most);
   putchar('\n');
 }
 
-static void print_stats(void) {
+static bool add_message_to_stats(const Message *message) { return with_bulletin(message, add_to_stats); }
+
+static bool print_stats(const rain_Tables *tables, const char *path) {
+  bool is_ok = each_message(tables, path, add_message_to_stats);
   puts("station,wet,dry,trace,missing,total,most");
   twalk(stations, print_station);
+  return is_ok && !is_any_row_lost;
+}
+
+// ---- Commands ----
+
+// Each returns whether it had nothing to report.
+typedef bool Command(const rain_Tables *tables, const char *path);
+
+static Command *find_command(const char *name) {
+  if (strcmp(name, "write") == 0) return write_report;
+  if (strcmp(name, "show") == 0) return show_file;
+  if (strcmp(name, "stats") == 0) return print_stats;
+  return NULL;
 }
 
 int main(int argc, char **argv) {
-  const char *command = argc == 4 ? argv[1] : "";
-  bool is_write = strcmp(command, "write") == 0, is_stats = strcmp(command, "stats") == 0;
-  if (!is_write && !is_stats && strcmp(command, "show") != 0) {
+  Command *command = argc == 4 ? find_command(argv[1]) : NULL;
+  if (!command) {
     fputs(usage, stderr);
     return 2;
   }
@@ -390,10 +427,8 @@ int main(int argc, char **argv) {
     return 1;
   }
 
-  bool is_ok = is_write ? write_report(&tables.ok, argv[3])
-                        : each_bulletin(&tables.ok, argv[3], is_stats ? add_to_stats : show);
-  if (is_stats) print_stats();
+  bool is_ok = command(&tables.ok, argv[3]);
   rain_drop_Tables(&tables.ok);
   if (fflush(stdout) != 0 || ferror(stdout)) die("standard output", "can't write it");
-  return is_ok && !is_any_row_lost ? 0 : 1;
+  return is_ok ? 0 : 1;
 }

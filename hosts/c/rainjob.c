@@ -11,6 +11,7 @@ static const char usage[] =
     "usage: rainjob write TABLES REPORT > BULLETINS\n"
     "       rainjob show TABLES BULLETINS\n"
     "       rainjob stats TABLES BULLETINS\n"
+    "       rainjob days TABLES BULLETINS\n"
     "WORK_LIMIT sets the most steps that one message may take.\n";
 
 static int64_t work_limit = 1000000;
@@ -393,6 +394,58 @@ static bool print_stats(const rain_Tables *tables, const char *path) {
   return is_ok && !is_any_row_lost;
 }
 
+// ---- The daily record ----
+
+static rain_DailyRecord record;
+
+static bool add_to_record(const Message *message) {
+  rain_IntOrProblem left_out = rain_DailyRecord_add(&record, message->tables, message->bytes, work_limit);
+  if (left_out.kind == rain_IntOrProblem_failed) return skip(message, left_out.failed);
+  if (!left_out.ok) return true;
+
+  fprintf(stderr, "rainjob: %s: message at byte %zu: %" PRId64 " %s left out, with no valid station, date or correction\n",
+          message->path, message->at, left_out.ok, left_out.ok == 1 ? "reading" : "readings");
+  return false;
+}
+
+// Lists a file's days, and returns whether there was nothing to report. The caller frees them.
+static bool read_days(const rain_Tables *tables, const char *path, rain_DailyEntryList *days) {
+  rain_DailyRecord_new(&record);
+  bool is_ok = each_message(tables, path, add_to_record);
+  *days = rain_DailyRecord_entries(&record);
+  rain_drop_DailyRecord(&record);
+
+  for (size_t i = 0; i < days->size; i++) {
+    const rain_DailyEntry *day = &days->data[i];
+    if (day->rain.kind != rain_Rain_disputed) continue;
+    fprintf(stderr, "rainjob: %s: station %" PRId64 " is disputed on %04d-%02d-%02d\n", path, day->station,
+            day->date.year, day->date.month, day->date.day);
+    is_ok = false;
+  }
+
+  return is_ok;
+}
+
+static bool print_days(const rain_Tables *tables, const char *path) {
+  rain_DailyEntryList days;
+  bool is_ok = read_days(tables, path, &days);
+  puts("station,date,rain,correction");
+  for (size_t i = 0; i < days.size; i++) {
+    const rain_DailyEntry *day = &days.data[i];
+    printf("%" PRId64 ",%04d-%02d-%02d,", day->station, day->date.year, day->date.month, day->date.day);
+    if (day->rain.kind == rain_Rain_disputed) {
+      fputs("disputed", stdout);
+    } else {
+      print_text(stdout, rain_Value_text(&day->rain.settled));
+    }
+
+    printf(",%" PRId64 "\n", day->correction);
+  }
+
+  rain_drop_DailyEntryList(&days);
+  return is_ok;
+}
+
 // ---- Commands ----
 
 // Each returns whether it had nothing to report.
@@ -402,6 +455,7 @@ static Command *find_command(const char *name) {
   if (strcmp(name, "write") == 0) return write_report;
   if (strcmp(name, "show") == 0) return show_file;
   if (strcmp(name, "stats") == 0) return print_stats;
+  if (strcmp(name, "days") == 0) return print_days;
   return NULL;
 }
 

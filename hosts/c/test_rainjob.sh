@@ -2,11 +2,7 @@
 # Tests the batch job at the given path. It starts in the package's folder.
 set -eu
 
-rainjob=$1
-folder=$(mktemp -d)
-trap 'rm -r "$folder"' EXIT
-cp demo/* "$folder"
-cd "$folder"
+. hosts/c/test_setup.sh
 
 # Expects the job to exit with 1 and the given complaint. What it printed is left in `output`.
 refused() {
@@ -16,13 +12,6 @@ refused() {
   "$rainjob" "$@" > output 2> errors || status=$?
   echo "rainjob: $complaint" | diff - errors
   test "$status" = 1
-}
-
-# Prints its input, and then the checksum of that and 7777. gzip ends with the same checksum, lowest
-# byte first, and a size.
-sealed() {
-  tee covered
-  printf "$(gzip < covered | tail -c 8 | od -An -to1 | awk '{ for (n = 4; n; n--) printf "\\%s", $n }')7777"
 }
 
 # What's shown can be written again, and gives the same bytes.
@@ -128,15 +117,6 @@ test "$(wc -c < day.rain)" -eq 22
 head -c 42 month.rain | cat - day.rain > spliced.rain
 refused "spliced.rain: $mismatch" stats tables.csv spliced.rain
 echo $heading | diff - output
-
-# The job either succeeds quietly or says why it can't. A sanitizer also exits with 1, so only the
-# job's own complaints are allowed.
-survives() {
-  status=0
-  "$rainjob" "$@" > output 2> errors || status=$?
-  if test -s errors; then test "$status" = 1; else test "$status" = 0; fi
-  if grep -v '^rainjob: ' errors; then exit 1; fi
-}
 
 # Whichever byte of a file is damaged, that's reported. If its two messages then get right
 # checksums, the damage reaches their codes and fields.

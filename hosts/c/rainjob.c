@@ -12,6 +12,7 @@ static const char usage[] =
     "       rainjob show TABLES BULLETINS\n"
     "       rainjob stats TABLES BULLETINS\n"
     "       rainjob days TABLES BULLETINS\n"
+    "       rainjob months TABLES BULLETINS\n"
     "WORK_LIMIT sets the most steps that one message may take.\n";
 
 static int64_t work_limit = 1000000;
@@ -356,6 +357,10 @@ static void add_to_stats(const rain_Bulletin *bulletin) {
   }
 }
 
+static void print_counts(const Tally *tally) {
+  printf(",%" PRId64 ",%" PRId64 ",%" PRId64 ",%" PRId64, tally->wet, tally->dry, tally->traces, tally->missing);
+}
+
 // A station with nothing but gaps has no total, and one whose only rain was a trace isn't shown as dry.
 static void print_rainfall(const Tally *tally, int64_t units) {
   rain_Value value = {.kind = rain_Value_amount, .amount = {.units = units, .scale = TOTAL_SCALE}};
@@ -379,7 +384,7 @@ static void print_station(const void *node, VISIT visit, int depth) {
   }
 
   print_text(stdout, rain_Value_text(&station->id));
-  printf(",%" PRId64 ",%" PRId64 ",%" PRId64 ",%" PRId64, each->wet, each->dry, each->traces, each->missing);
+  print_counts(each);
   print_rainfall(each, each->total);
   print_rainfall(each, each->most);
   putchar('\n');
@@ -446,6 +451,50 @@ static bool print_days(const rain_Tables *tables, const char *path) {
   return is_ok;
 }
 
+static bool is_same_station_and_month(const rain_DailyEntry *a, const rain_DailyEntry *b) {
+  return a->station == b->station && a->date.year == b->date.year && a->date.month == b->date.month;
+}
+
+// Takes all of one station's entries for one month, and returns whether they have a row.
+static bool print_month(const rain_DailyEntry *days, size_t count) {
+  Tally tally = {.missing = rain_Date_days_in_month(&days->date) - (int64_t)count};
+  int64_t disputed = 0;
+  for (size_t i = 0; i < count; i++) {
+    if (days[i].rain.kind == rain_Rain_disputed) {
+      disputed++;
+    } else {
+      add_rainfall(&tally, days[i].rain.settled);
+    }
+  }
+
+  if (tally.fault) {
+    fprintf(stderr, "rainjob: months: no row for station %" PRId64 " in %04d-%02d: %s\n", days->station,
+            days->date.year, days->date.month, tally.fault);
+    return false;
+  }
+
+  printf("%" PRId64 ",%04d-%02d", days->station, days->date.year, days->date.month);
+  print_counts(&tally);
+  printf(",%" PRId64, disputed);
+  print_rainfall(&tally, tally.total);
+  print_rainfall(&tally, tally.most);
+  putchar('\n');
+  return true;
+}
+
+static bool print_months(const rain_Tables *tables, const char *path) {
+  rain_DailyEntryList days;
+  bool is_ok = read_days(tables, path, &days);
+  puts("station,month,wet,dry,trace,missing,disputed,total,most");
+  for (size_t first = 0, end = 0; first < days.size; first = end) {
+    while (end < days.size && is_same_station_and_month(&days.data[first], &days.data[end])) end++;
+    is_ok &= print_month(&days.data[first], end - first);
+  }
+
+  rain_drop_DailyEntryList(&days);
+  return is_ok;
+}
+
 // ---- Commands ----
 
 // Each returns whether it had nothing to report.
@@ -456,6 +505,7 @@ static Command *find_command(const char *name) {
   if (strcmp(name, "show") == 0) return show_file;
   if (strcmp(name, "stats") == 0) return print_stats;
   if (strcmp(name, "days") == 0) return print_days;
+  if (strcmp(name, "months") == 0) return print_months;
   return NULL;
 }
 

@@ -31,6 +31,7 @@ prints() {
   test $status = $(($# > 0))
   case $command in
     days) echo station,date,rain,correction ;;
+    months) echo station,month,wet,dry,trace,missing,disputed,total,most ;;
   esac > expected
   cat >> expected
   diff expected output
@@ -50,13 +51,20 @@ cat > f.days <<'END'
 83784,2026-02-18,12.5,0
 83784,2026-02-19,682.8,0
 END
+cat > f.months <<'END'
+82331,2026-02,1,0,0,27,0,0.040,0.040
+83781,2026-02,0,1,1,26,0,trace,trace
+83784,2026-02,2,0,0,26,0,695.300,682.800
+END
 for files in f.rain 'f.rain f.rain'; do
   cat $files > all.rain
   prints days < f.days
+  prints months < f.months
 done
 
 : > all.rain
 prints days < /dev/null
+prints months < /dev/null
 
 # A correction stands, wherever it comes.
 sent 83784 2026-02-19 68.2 1 > fix.rain
@@ -64,6 +72,7 @@ sed 's/682.8,0/68.2,1/' f.days > fixed.days
 for files in 'fix.rain f.rain f.rain' 'f.rain fix.rain f.rain' 'f.rain f.rain fix.rain'; do
   cat $files > all.rain
   prints days < fixed.days
+  sed 's/695.300,682.800/80.700,68.200/' f.months | prints months
 done
 
 # A late report fills a gap, and a missing reading withdraws another only if it's a correction.
@@ -74,30 +83,55 @@ done
   sent 82331 2026-02-19 missing 1
 } > all.rain
 sed 's/missing,0/3.5,0/; s/0.04,0/missing,1/' f.days | prints days
+prints months <<'END'
+82331,2026-02,0,0,0,28,0,missing,missing
+83781,2026-02,1,1,1,25,0,3.500,3.500
+83784,2026-02,2,0,0,26,0,695.300,682.800
+END
 
 # A trace disputes a dry day until that's corrected, but 12.50 agrees with 12.5.
 { cat f.rain; sent 83781 2026-02-17 trace; under 207001 sent 83784 2026-02-18 12.5; } > dispute.rain
 for files in 'dispute.rain dispute.rain' dispute.rain; do
   cat $files > all.rain
   sed 's/17,0.0/17,disputed/; s/12.5/12.50/' f.days | prints days "$(disputed 83781 2026-02-17)"
+  sed 's/0,1,1,26,0/0,0,1,26,1/' f.months | prints months "$(disputed 83781 2026-02-17)"
 done
 
 sent 83781 2026-02-17 0 1 >> all.rain
 sed 's/17,0.0,0/17,0.0,1/; s/12.5/12.50/' f.days | prints days
+prints months < f.months
 
 # A reading with no real date or no station is reported, unless it's missing.
 { sent 7 2024-02-29 1.5; sent 7 2026-02-30 missing; } > all.rain
 rows 7,2024-02-29,1.5,0 | prints days
+rows 7,2024-02,1,0,0,28,0,1.500,1.500 | prints months
 { sent 7 2100-02-29 2; sent missing 2024-02-28 2; } >> all.rain
 rows 7,2024-02-29,1.5,0 | prints days "$(left_out 66 '1 reading')" "$(left_out 99 '1 reading')"
+rows 7,2024-02,1,0,0,28,0,1.500,1.500 | prints months "$(left_out 66 '1 reading')" "$(left_out 99 '1 reading')"
 
 # Stations are in the order of their numbers, and a reading keeps all of its decimals.
 { under 207003 sent 7 2026-01-31 0.0254; sent 7 2026-02-01 4; sent 10 2026-01-31 0; } > all.rain
 rows 7,2026-01-31,0.0254,0 7,2026-02-01,4.0,0 10,2026-01-31,0.0,0 | prints days
 
+# One that's too fine to add costs only its month's row, until it's corrected.
+inexact="its total can't be kept exactly in thousandths"
+rows 7,2026-02,1,0,0,27,0,4.000,4.000 10,2026-01,0,1,0,30,0,0.000,0.000 > others.months
+prints months "months: no row for station 7 in 2026-01: $inexact" < others.months
+sent 7 2026-01-31 0.1 1 >> all.rain
+rows 7,2026-01,1,0,0,30,0,0.100,0.100 | cat - others.months | prints months
+
 # The first and last dates, and a correction number that needs a wider field.
 { sent 7 9999-12-31 1 15; sent 7 1-1-1 2; } > all.rain
 rows 7,0001-01-01,2.0,0 7,9999-12-31,1.0,15 | prints days
+rows 7,0001-01,1,0,0,30,0,2.000,2.000 7,9999-12,1,0,0,30,0,1.000,1.000 | prints months
+
+# Rows that differ only in their year or their station are kept apart. A disputed day has no total.
+{ sent 7 2000-02-01 1; sent 7 2100-02-01 2; sent 8 2100-02-01 3; sent 8 2100-02-01 4; } > all.rain
+prints months "$(disputed 8 2100-02-01)" <<'END'
+7,2000-02,1,0,0,28,0,1.000,1.000
+7,2100-02,1,0,0,27,0,2.000,2.000
+8,2100-02,0,0,0,27,1,missing,missing
+END
 
 # Nothing carries over from one bulletin to the next.
 printf 'bulletin 013011 013011 013011\n013011 1\n013011 missing\n013011 trace\n' > bare.txt
@@ -109,6 +143,7 @@ rows 7,2026-01-01,1.0,0 | prints days "$(left_out 33 '2 readings')"
 skipped="all.rain: skipped the message at byte 0: the message's checksum doesn't match its bytes"
 stopped="all.rain: stopped at byte $(cat fix.rain f.rain | wc -c): the message is cut short"
 prints days "$skipped" "$stopped" < f.days
+prints months "$skipped" "$stopped" < f.months
 
 # If the damage comes with a right checksum, it reaches the dates and the corrections.
 for at in $(seq "$(head -c -8 fix.rain | wc -c)"); do
@@ -116,6 +151,7 @@ for at in $(seq "$(head -c -8 fix.rain | wc -c)"); do
     { head -c "$((at - 1))" fix.rain; printf "$byte"; tail -c "+$((at + 1))" fix.rain; } | head -c -8 | sealed > damaged.rain
     cat f.rain damaged.rain > all.rain
     survives days tables.csv all.rain
+    survives months tables.csv all.rain
     if grep checksum errors; then exit 1; fi
   done
 done
@@ -130,3 +166,48 @@ cp f.rain all.rain
 grep -v ^008192 tables.csv > older.csv
 tables=older.csv
 prints days < f.days
+prints months < f.months
+
+# Takes the reason, a change of precision, and the rain of station 7's first days in February.
+# Its other months and its neighbors keep their rows, and a dispute in that month is still named.
+costs_one_month() {
+  reason=$1 change=$2
+  shift 2
+  cp others.rain all.rain
+  day=0
+  for rain; do
+    day=$((day + 1))
+    under $change sent 7 2026-02-$day $rain >> all.rain
+  done
+
+  dispute=$(disputed 7 2026-02-28)
+  prints months "$dispute" "months: no row for station 7 in 2026-02: $reason" < others.months
+
+  for each in $(seq $day); do sent 7 2026-02-$each missing 1; done >> all.rain
+  rows 7,2026-02,0,0,0,27,1,missing,missing | LC_ALL=C sort - others.months | prints months "$dispute"
+}
+
+sed 's/^013011,.*/013011,measure,Rain,mm,2,-10,17/' tables.csv > measures.csv
+tables=measures.csv
+{
+  sent 6 2026-02-01 1; sent 8 2026-02-01 2
+  sent 7 2026-01-31 3; sent 7 2026-03-01 4
+  sent 7 2026-02-28 5; sent 7 2026-02-28 6
+} > others.rain
+cat > others.months <<'END'
+6,2026-02,1,0,0,27,0,1.000,1.000
+7,2026-01,1,0,0,30,0,3.000,3.000
+7,2026-03,1,0,0,30,0,4.000,4.000
+8,2026-02,1,0,0,27,0,2.000,2.000
+END
+costs_one_month 'its rainfall is negative' 207000 -0.1
+costs_one_month 'its rainfall is negative' 207002 -0.001 0.0001
+costs_one_month "$inexact" 207002 0.0254 0.0246
+costs_one_month "$inexact" 202112 10000000000000000
+costs_one_month "$inexact" 202112 5000000000000000 5000000000000000
+
+# To `days`, negative rain is a reading like any other. Disputed, it costs `months` no row.
+sent 7 2026-01-01 -0.1 > all.rain
+rows 7,2026-01-01,-0.10,0 | prints days
+sent 7 2026-01-01 0.1 >> all.rain
+rows 7,2026-01,0,0,0,30,1,missing,missing | prints months "$(disputed 7 2026-01-01)"

@@ -1,9 +1,10 @@
 #!/bin/sh
-# Tests the daily record's commands, in the batch job at the given path. It starts in the package's
-# folder.
+# Tests the daily record's commands, and the example that keeps a record of its own. It takes their
+# paths, and starts in the package's folder.
 set -eu
 
 . hosts/c/test_setup.sh
+example=$2
 tables=tables.csv
 
 # Prints a message of one reading. Takes the station, the date, the rain, and any correction number.
@@ -74,6 +75,15 @@ for files in 'fix.rain f.rain f.rain' 'f.rain fix.rain f.rain' 'f.rain f.rain fi
   prints days < fixed.days
   sed 's/695.300,682.800/80.700,68.200/' f.months | prints months
 done
+
+# Another program gets the same entries from the library, and goes on after a message that's refused.
+head -c 58 f.rain > first.rain
+tail -c +59 f.rain > second.rain
+sent 7 2026-02-30 1 > undated.rain
+head -c 30 fix.rain > cut.rain
+"$example" tables.csv first.rain second.rain cut.rain fix.rain undated.rain first.rain second.rain > output 2> errors
+diff fixed.days output
+rows 'cut.rain: refused' 'undated.rain: 1 left out' | diff - errors
 
 # A late report fills a gap, and a missing reading withdraws another only if it's a correction.
 {

@@ -21,6 +21,45 @@ StationDay is Ordered
 
 pub data DatedReading { day: StationDay, correction: Int, value: Value }
 
+// The value of the last field with that code, or missing if there's none.
+spec fn last_value(fields: [Observation], code: Int) -> Value {
+  last = fields.last() else return :missing
+  if last.code == code { last.value } else { last_value(fields[..fields.size - 1], code) }
+}
+
+// How a reading is dated by the fields before it.
+spec fn dated_by(before: [Observation], value: Value) -> DatedReading? {
+  station = try whole_number(last_value(before, 1001))
+  year = try whole_number(last_value(before, 4001))
+  month = try whole_number(last_value(before, 4002))
+  day = try whole_number(last_value(before, 4003))
+  given = last_value(before, 8192)
+  correction = if given is :missing { 0 } else { try whole_number(given) }
+  DatedReading {
+    day: StationDay { station, date: try Date.of(year, month, day) },
+    correction,
+    value,
+  }
+}
+
+pub spec fn dated_in(fields: [Observation]) -> List<DatedReading> {
+  last = fields.last() else return []
+  before = fields[..fields.size - 1]
+  if last.code == 13_011 and dated_by(before, last.value) is some(reading) {
+    dated_in(before) + [reading]
+  } else {
+    dated_in(before)
+  }
+}
+
+pub spec fn left_out_of(fields: [Observation]) -> Int {
+  last = fields.last() else return 0
+  before = fields[..fields.size - 1]
+  is_lost =
+    last.code == 13_011 and last.value is not :missing and dated_by(before, last.value) is none
+  left_out_of(before) + Int(is_lost)
+}
+
 // What a bulletin has said so far. A number is none if the last one given was no use.
 data Heading {
   station: Int? = none,
@@ -41,6 +80,11 @@ fn Heading.dated(self, value: Value) -> DatedReading? {
 
 // Returns none unless the value is a whole number of 64 bits, at whatever scale.
 fn whole_number(value: Value) -> Int? {
+  claim if result is some(number) { value is :amount(amount) and amount.equals(number, 0) }
+  claim if result is none and value is :amount(amount) {
+    every number: Int { not amount.equals(number, 0) }
+  }
+
   :amount(amount) = value else return none
   amount.units_at(0) catch _ { return none }
 }
@@ -52,8 +96,20 @@ fn correction_number(value: Value) -> Int? {
 // Returns the readings that can be dated, and how many of the others aren't missing. Senders pad
 // February to 31 days with missing ones.
 pub fn date_readings(observations: [Observation]) -> (List<DatedReading>, Size) {
+  claim result.0 == dated_in(observations)
+  claim result.1 == left_out_of(observations)
+
   var heading = Heading {}, readings = List<DatedReading>(), left_out = 0
-  for each in observations {
+  for at, each in observations {
+    spec before = observations[..at]
+
+    invariant readings == dated_in(before) and left_out == left_out_of(before) and left_out <= at
+    invariant heading.station == whole_number(last_value(before, 1001))
+    invariant heading.year == whole_number(last_value(before, 4001))
+    invariant heading.month == whole_number(last_value(before, 4002))
+    invariant heading.day == whole_number(last_value(before, 4003))
+    invariant heading.correction == correction_number(last_value(before, 8192))
+
     match each.code {
       dating.station_code => heading.station = whole_number(each.value)
       dating.year_code => heading.year = whole_number(each.value)

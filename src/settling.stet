@@ -1,14 +1,98 @@
 // Settles one day's rain from the readings that were sent for it, in whatever order they come.
 
-must not panic
+must only panic explicitly
 
-import ./value { Amount, Value }
+import ./dating { DatedReading, StationDay }
+import ./value { Amount, Value, exact_shows_equality }
 
 // A day is disputed if the readings that count for it differ.
 pub type Rain = settled(Value) | disputed
 
 // A day's highest correction number, and what the readings with that number come to.
 pub data Settlement { rain: Rain, correction: Int }
+
+spec fn differ(a: Value, b: Value) -> Bool {
+  match (a, b) {
+    (:missing, _) | (_, :missing) | (:trace, :trace) => false
+    (:amount(x), :amount(y)) => x.exact() != y.exact()
+    else => true
+  }
+}
+
+// Whether keeping one value loses nothing that the other says.
+spec fn stands_for(kept: Value, other: Value) -> Bool {
+  match other {
+    :missing => true
+    :trace => kept is :trace
+    :amount(y) => kept is :amount(x) and x.exact() == y.exact() and x.scale >= y.scale
+  }
+}
+
+// The rule for a day. It asks only which readings were sent, and never when or how often.
+pub spec fn Settlement.settles(self, day: StationDay, sent: [DatedReading]) -> Bool {
+  is_highest = every each in sent {
+    if each.day == day { each.correction <= @correction }
+  }
+
+  is_highest and match @rain {
+    :settled(value) => sent.has(DatedReading { day, correction: @correction, value })
+      and every each in sent {
+        if @counts(day, each) { stands_for(value, each.value) }
+      }
+    :disputed => any a in sent {
+      any b in sent {
+        @counts(day, a) and @counts(day, b) and differ(a.value, b.value)
+      }
+    }
+  }
+}
+
+spec fn Settlement.counts(self, day: StationDay, reading: DatedReading) -> Bool {
+  reading.day == day and reading.correction == @correction
+}
+
+// The rule leaves no choice, so lists with the same readings for a day settle it in the same way.
+pub proof fn one_way_to_settle(
+  day: StationDay,
+  a: Settlement,
+  a_sent: [DatedReading],
+  b: Settlement,
+  b_sent: [DatedReading],
+) {
+  require a.settles(day, a_sent), b.settles(day, b_sent)
+  require every each in a_sent {
+    if each.day == day { b_sent.has(each) }
+  }
+
+  require every each in b_sent {
+    if each.day == day { a_sent.has(each) }
+  }
+
+  claim a == b
+}
+
+pub proof fn first_reading_settles(sent: [DatedReading], next: DatedReading) {
+  require every each in sent { each.day != next.day }
+
+  claim Settlement(next.value, next.correction).settles(next.day, sent + [next])
+}
+
+pub proof fn next_reading_settles(so_far: Settlement, sent: [DatedReading], next: DatedReading) {
+  require so_far.settles(next.day, sent)
+
+  claim so_far.with_reading(next.value, next.correction).settles(next.day, sent + [next])
+}
+
+pub proof fn other_days_stay_settled(
+  so_far: Settlement,
+  day: StationDay,
+  sent: [DatedReading],
+  next: DatedReading,
+) {
+  require so_far.settles(day, sent), next.day != day
+
+  claim so_far.settles(day, sent + [next])
+}
 
 pub fn Settlement.new(value: Value, correction: Int) -> Settlement {
   Settlement { rain: :settled(value), correction }
@@ -37,5 +121,8 @@ fn finer(a: Amount, b: Amount) -> Amount {
 
 // If a can't be given exactly at b's scale, then it isn't b.
 fn are_equal(a: Amount, b: Amount) -> Bool {
+  claim result == (a.exact() == b.exact())
+
+  proof exact_shows_equality(a, b)
   (a.units_at(b.scale) catch _ { return false }) == b.units
 }

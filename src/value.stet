@@ -36,6 +36,19 @@ pub spec fn Amount.equals(self, units: Int, scale: Int) -> Bool {
   }
 }
 
+// The amount's units at the finest scale that there is. Just equal numbers have the same.
+pub spec fn Amount.exact(self) -> Int { @units * ten_to(127 - @scale) }
+
+pub proof fn exact_shows_equality(a: Amount, b: Amount) {
+  claim a.equals(b.units, b.scale) == (a.exact() == b.exact())
+
+  if a.scale <= b.scale {
+    ten_to_adds(b.scale - a.scale, 127 - b.scale)
+  } else {
+    ten_to_adds(a.scale - b.scale, 127 - a.scale)
+  }
+}
+
 // Returns the amount's units at another scale, as for adding up readings. It never rounds.
 export fn Amount.units_at(self, scale: i8) -> Int fails Inexact {
   claim if succeeds { @equals(result, scale) }

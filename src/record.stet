@@ -4,39 +4,121 @@ must only panic explicitly
 
 import ../rain { decode }
 import ./date { Date }
-import ./dating { DatedReading, StationDay, date_readings }
+import ./dating { DatedReading, StationDay, date_readings, dated_in, left_out_of }
 import ./problem { Problem }
-import ./settling { Rain, Settlement }
+import ./settling {
+  Rain, Settlement, differ, one_way_to_settle, first_reading_settles, next_reading_settles,
+  other_days_stay_settled,
+}
 import ./tables { Tables }
 
 // The correction number is the highest that was sent for that station and date.
 pub data DailyEntry { station: Int, date: Date, rain: Rain, correction: Int }
 
 // It borrows nothing, so it can outlive the tables and the messages.
-pub type DailyRecord { days: Map<StationDay, Settlement> }
+pub type DailyRecord {
+  days: Map<StationDay, Settlement>,
+  // Every dated reading that has been added.
+  sent: ProofOnly<List<DatedReading>>,
+}
+  claim every each in @sent { @days.has(each.day) }
+  claim every day, settlement in @days { settlement.settles(day, @sent) }
+
+spec fn DailyEntry.day(self) -> StationDay { StationDay { station: @station, date: @date } }
+
+spec fn DailyEntry.settlement(self) -> Settlement {
+  Settlement { rain: @rain, correction: @correction }
+}
+
+spec fn DailyEntry.is_before(self, other: DailyEntry) -> Bool {
+  (@station, @date.year, @date.month, @date.day)
+    < (other.station, other.date.year, other.date.month, other.date.day)
+}
 
 // Makes an empty record.
-export fn DailyRecord.new() -> DailyRecord { DailyRecord { days: Map() } }
+export fn DailyRecord.new() -> DailyRecord {
+  claim result.sent.is_empty()
+
+  DailyRecord { days: Map(), sent: proof_only([]) }
+}
 
 // Decodes one whole message as `decode` does, and adds its rainfall to the record. Returns how many
 // readings were left out for want of a station, a date or a correction number that can be used,
 // not counting missing ones. A message that's refused changes nothing.
 export fn DailyRecord.add(edit self, tables: Tables, message: [u8], work_limit: Int) -> Size
     fails Problem {
+  claim if decode(tables, message, work_limit) returns bulletin {
+    succeeds
+      and @sent == old @sent + dated_in(bulletin.observations)
+      and result == left_out_of(bulletin.observations)
+  }
+
+  claim if decode(tables, message, work_limit) fails problem { fails problem }
+  claim if fails { identical(self, old self) }
+  claim never panics
+  claim terminates
+
   (readings, left_out) = date_readings(decode(tables, message, work_limit).observations)
-  @add_readings(readings)
+  for at, reading in readings {
+    invariant @sent == old @sent + readings[..at]
+
+    @add_reading(reading)
+  }
+
   left_out
 }
 
-fn DailyRecord.add_readings(edit self, readings: [DatedReading]) {
-  for DatedReading { day, correction, value } in readings {
-    edit settlement = @days.get_or_insert(day, Settlement(value, correction))
-    settlement = settlement.with_reading(value, correction)
+fn DailyRecord.add_reading(edit self, reading: DatedReading) {
+  claim @sent == old @sent + [reading]
+
+  DatedReading { day, correction, value } = reading
+  prove every other, each in @days {
+    if other != day { each.settles(other, @sent + [reading]) }
+  } by {
+    other_days_stay_settled(each, other, @sent, reading)
   }
+
+  if edit @days.get(day) is some(settlement) {
+    proof next_reading_settles(settlement, @sent, reading)
+    settlement = settlement.with_reading(value, correction)
+  } else {
+    proof first_reading_settles(@sent, reading)
+    @days[day] = Settlement(value, correction)
+  }
+
+  @sent = proof_only(@sent + [reading])
 }
 
 // Lists every entry, by station number and then date.
 export fn DailyRecord.entries(self) -> List<DailyEntry> {
+  claim result.strictly_sorted((a, b) => a.is_before(b))
+  claim every each in @sent {
+    any entry in result { entry.day() == each.day }
+  }
+
+  claim every entry in result { entry.settlement().settles(entry.day(), @sent) }
+
+  // A day's rain is never made up.
+  claim every entry in result {
+    if entry.rain is :settled(value) {
+      any each in @sent { each.day == entry.day() and each.value == value }
+    }
+  }
+
+  // Nor is one reading picked over another that has as high a correction number.
+  claim every entry in result {
+    every each in @sent {
+      if entry.rain is :settled(value)
+          and each.day == entry.day()
+          and each.correction >= entry.correction {
+        not differ(value, each.value)
+      }
+    }
+  }
+
+  claim never panics
+  claim terminates
+
   var entries = @days.map((day, each) => DailyEntry {
     station: day.station,
     date: day.date,
@@ -46,4 +128,74 @@ export fn DailyRecord.entries(self) -> List<DailyEntry> {
 
   entries.sort_by(entry => (entry.station, entry.date))
   entries
+}
+
+// If two records were sent the same readings for a station, they have the same entries for it,
+// whatever they were sent for others.
+pub proof fn stations_are_independent(a: DailyRecord, b: DailyRecord, station: Int) {
+  require every each in a.sent {
+    if each.day.station == station { b.sent.has(each) }
+  }
+
+  require every each in b.sent {
+    if each.day.station == station { a.sent.has(each) }
+  }
+
+  claim every entry in a.entries() {
+    if entry.station == station { b.entries().has(entry) }
+  }
+
+  prove every entry in a.entries() {
+    if entry.station == station { b.entries().has(entry) }
+  } by {
+    is_listed(entry, a.sent, b.entries(), b.sent)
+  }
+}
+
+// The order of the readings, and how often each came, make no difference.
+pub proof fn only_the_readings_matter(a: DailyRecord, b: DailyRecord) {
+  require every each in a.sent { b.sent.has(each) }
+  require every each in b.sent { a.sent.has(each) }
+
+  claim a.entries() == b.entries()
+
+  prove every entry in a.entries() { b.entries().has(entry) } by {
+    is_listed(entry, a.sent, b.entries(), b.sent)
+  }
+
+  prove every entry in b.entries() { a.entries().has(entry) } by {
+    is_listed(entry, b.sent, a.entries(), a.sent)
+  }
+
+  same_members_sorted(a.entries(), b.entries(), (x, y) => x.is_before(y))
+}
+
+proof fn is_listed(
+  entry: DailyEntry,
+  sent: [DatedReading],
+  others: [DailyEntry],
+  others_sent: [DatedReading],
+) {
+  require entry.settlement().settles(entry.day(), sent)
+  require every each in sent {
+    if each.day == entry.day() { others_sent.has(each) }
+  }
+
+  require every each in others_sent {
+    if each.day == entry.day() { sent.has(each) }
+  }
+
+  require every each in others_sent {
+    any other in others { other.day() == each.day }
+  }
+
+  require every other in others { other.settlement().settles(other.day(), others_sent) }
+
+  claim others.has(entry)
+
+  prove any each in sent { each.day == entry.day() }
+
+  if others.first_where(other => other.day() == entry.day()) is some(other) {
+    one_way_to_settle(entry.day(), entry.settlement(), sent, other.settlement(), others_sent)
+  }
 }

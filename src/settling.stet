@@ -11,7 +11,7 @@ pub type Rain = settled(Value) | disputed
 // A day's highest correction number, and what the readings with that number come to.
 pub data Settlement { rain: Rain, correction: Int }
 
-spec fn differ(a: Value, b: Value) -> Bool {
+pub spec fn differ(a: Value, b: Value) -> Bool {
   match (a, b) {
     (:missing, _) | (_, :missing) | (:trace, :trace) => false
     (:amount(x), :amount(y)) => x.exact() != y.exact()

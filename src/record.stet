@@ -2,14 +2,13 @@
 
 must only panic explicitly
 
+part proofs/record
+
 import ../rain { decode }
 import ./date { Date }
 import ./dating { DatedReading, StationDay, date_readings, dated_in, left_out_of }
 import ./problem { Problem }
-import ./settling {
-  Rain, Settlement, differ, one_way_to_settle, first_reading_settles, next_reading_settles,
-  other_days_stay_settled,
-}
+import ./settling { Rain, Settlement, differ, next_reading_settles, one_way_to_settle }
 import ./tables { Tables }
 
 // The correction number is the highest that was sent for that station and date.
@@ -59,11 +58,7 @@ export fn DailyRecord.add(edit self, tables: Tables, message: [u8], work_limit: 
   claim terminates
 
   (readings, left_out) = date_readings(decode(tables, message, work_limit).observations)
-  for at, reading in readings {
-    invariant @sent == old @sent + readings[..at]
-
-    @add_reading(reading)
-  }
+  for reading in readings { @add_reading(reading) }
 
   left_out
 }
@@ -74,15 +69,12 @@ fn DailyRecord.add_reading(edit self, reading: DatedReading) {
   DatedReading { day, correction, value } = reading
   prove every other, each in @days {
     if other != day { each.settles(other, @sent + [reading]) }
-  } by {
-    other_days_stay_settled(each, other, @sent, reading)
   }
 
   if edit @days.get(day) is some(settlement) {
     proof next_reading_settles(settlement, @sent, reading)
     settlement = settlement.with_reading(value, correction)
   } else {
-    proof first_reading_settles(@sent, reading)
     @days[day] = Settlement(value, correction)
   }
 
@@ -168,34 +160,4 @@ pub proof fn only_the_readings_matter(a: DailyRecord, b: DailyRecord) {
   }
 
   same_members_sorted(a.entries(), b.entries(), (x, y) => x.is_before(y))
-}
-
-proof fn is_listed(
-  entry: DailyEntry,
-  sent: [DatedReading],
-  others: [DailyEntry],
-  others_sent: [DatedReading],
-) {
-  require entry.settlement().settles(entry.day(), sent)
-  require every each in sent {
-    if each.day == entry.day() { others_sent.has(each) }
-  }
-
-  require every each in others_sent {
-    if each.day == entry.day() { sent.has(each) }
-  }
-
-  require every each in others_sent {
-    any other in others { other.day() == each.day }
-  }
-
-  require every other in others { other.settlement().settles(other.day(), others_sent) }
-
-  claim others.has(entry)
-
-  prove any each in sent { each.day == entry.day() }
-
-  if others.first_where(other => other.day() == entry.day()) is some(other) {
-    one_way_to_settle(entry.day(), entry.settlement(), sent, other.settlement(), others_sent)
-  }
 }

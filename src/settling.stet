@@ -2,6 +2,8 @@
 
 must only panic explicitly
 
+part proofs/settling
+
 import ./dating { DatedReading, StationDay }
 import ./value { Amount, Value, exact_shows_equality }
 
@@ -49,49 +51,6 @@ pub spec fn Settlement.settles(self, day: StationDay, sent: [DatedReading]) -> B
 
 spec fn Settlement.counts(self, day: StationDay, reading: DatedReading) -> Bool {
   reading.day == day and reading.correction == @correction
-}
-
-// The rule leaves no choice, so lists with the same readings for a day settle it in the same way.
-pub proof fn one_way_to_settle(
-  day: StationDay,
-  a: Settlement,
-  a_sent: [DatedReading],
-  b: Settlement,
-  b_sent: [DatedReading],
-) {
-  require a.settles(day, a_sent), b.settles(day, b_sent)
-  require every each in a_sent {
-    if each.day == day { b_sent.has(each) }
-  }
-
-  require every each in b_sent {
-    if each.day == day { a_sent.has(each) }
-  }
-
-  claim a == b
-}
-
-pub proof fn first_reading_settles(sent: [DatedReading], next: DatedReading) {
-  require every each in sent { each.day != next.day }
-
-  claim Settlement(next.value, next.correction).settles(next.day, sent + [next])
-}
-
-pub proof fn next_reading_settles(so_far: Settlement, sent: [DatedReading], next: DatedReading) {
-  require so_far.settles(next.day, sent)
-
-  claim so_far.with_reading(next.value, next.correction).settles(next.day, sent + [next])
-}
-
-pub proof fn other_days_stay_settled(
-  so_far: Settlement,
-  day: StationDay,
-  sent: [DatedReading],
-  next: DatedReading,
-) {
-  require so_far.settles(day, sent), next.day != day
-
-  claim so_far.settles(day, sent + [next])
 }
 
 pub fn Settlement.new(value: Value, correction: Int) -> Settlement {

@@ -2,7 +2,8 @@
 A library for C programs that reads and writes table-driven rainfall bulletins, in a simplified
 relative of BUFR. A message begins with codes, which expand through your tables into bit fields,
 repeated groups and changes of precision. The library decodes a whole message into labeled
-observations, and writes new ones, widening a field when an extreme reading needs it.
+observations, and writes new ones, widening a field when an extreme reading needs it. It also keeps a
+daily record, in which resent, late and corrected bulletins come to one entry for each station and date.
 
 ## Try it
     stet release rain.stet --lib c -o dist/c
@@ -19,9 +20,21 @@ rainjob is a small batch job that keeps the files and the statistics. The last c
     83781,0,1,1,1,trace,trace
     83784,2,0,0,0,695.300,682.800
 
+`days` and `months` take the same arguments as `stats`, and print the daily record and its totals:
+
+    station,date,rain,correction
+    82331,2026-02-19,0.04,0
+    83781,2026-02-17,0.0,0
+    ...
+
+    station,month,wet,dry,trace,missing,disputed,total,most
+    82331,2026-02,1,0,0,27,0,0.040,0.040
+    83781,2026-02,0,1,1,26,0,trace,trace
+    83784,2026-02,2,0,0,26,0,695.300,682.800
+
 ## Calling it from C
-Start from [hosts/c/example.c](hosts/c/example.c), which builds in the same way. dist/c/rain.h has
-the details.
+Start from [hosts/c/example.c](hosts/c/example.c), which builds in the same way, or for the daily
+record from [hosts/c/example_record.c](hosts/c/example_record.c). dist/c/rain.h has the details.
 
 | Call | What it does |
 |-|-|
@@ -29,15 +42,38 @@ the details.
 | `rain_decode` | Turns one message into its codes and observations |
 | `rain_encode` | Turns codes and readings into one message |
 | `rain_message_size` | Finds where a message ends, in a file that has several. It ignores the checksum |
+| `rain_DailyRecord_new` | Makes an empty daily record. While one thread adds to it, no other may use it |
+| `rain_DailyRecord_add` | Decodes one message into the record, and says how many readings were left out |
+| `rain_DailyRecord_entries` | Lists the record's entries, by station number and then date |
 | `rain_Problem_message` | Says in words why one of those calls failed |
 | `rain_Value_text`, `rain_Value_parse`, `rain_parse_code` | Convert to and from text, with no floats |
 | `rain_Amount_units_at` | Gives an amount at another scale, or fails if that wouldn't be exact |
+| `rain_Date_days_in_month` | Says how many days an entry's month has |
 
 - A value is `missing`, a `trace`, or an `amount` of units / 10^scale. Any other `kind` aborts.
 - A code is a decimal number, so 013011 is `13011`. C would read a leading zero as octal.
 - Free each result with its `rain_drop_` function. Observations' names point into the tables.
 - Each code takes one step of the **work limit** whenever it's followed. Decoding takes about 80
   bytes for each observation, so choose a limit that you have the memory for. Running out aborts.
+
+## The daily record
+**Dating.** Each rainfall reading (013011) takes the last station (001001), year (004001), month
+(004002), day (004003) and correction number (008192) before it in the same bulletin. With no
+correction number, or a missing one, that's 0. All five have to be whole numbers of 64 bits, at any
+scale, and give a Gregorian date in the years 1 to 9999. Otherwise the reading is left out, and it's
+counted as such unless it's missing.
+
+**Settling.** Only the readings with a day's highest correction number count.
+- If all of those are missing, so is the day. That's how a false reading is withdrawn.
+- Otherwise the missing ones are ignored. If the rest agree by exact value, the one at the finest scale
+  is the day's rain. If any two differ, the day is `disputed` until a higher correction settles it.
+
+**In `rainjob months`,** the five counts add up to the month's days, so a day that was never sent is
+missing. A disputed day adds nothing to `total` or `most`. Settled rain that's negative, or a total that
+can't be kept exactly in thousandths, costs that station its row for that month.
+
+`days` and `months` name bad messages, readings that were left out, disputed days and lost rows on
+standard error. They print all the other rows, and then exit with 1.
 
 ## The format
 **Tables** are CSV in UTF-8, as in [demo/tables.csv](demo/tables.csv). An element has a kind, a
@@ -82,13 +118,16 @@ adds no room for a repeat's count, and it takes no steps.
 ## Limits
 - **A message doesn't name its tables.** Both sides have to use the same ones. With others, a message
   can give wrong readings with no warning, and its checksum is still right.
-- **A day that's sent twice counts twice** in `rainjob stats`.
+- **A day that's sent twice counts twice** in `rainjob stats`. It counts once in `days` and `months`.
+- **The daily record is in memory,** and listing it takes about 180 bytes for each entry. For
+  thirty years from 600 stations, `days` and `months` take 1.1 GB and 3 to 7 seconds.
 - A file or a report that's cut exactly between two bulletins looks whole, since nothing says how many
   it should have.
 
 ## What's proved
 The claims on `decode` and `encode` are in [rain.stet](rain.stet). They use the format's rules, which
-[src/format.stet](src/format.stet) states for proofs.
+[src/format.stet](src/format.stet) states for proofs. Those on the daily record are in
+[src/record.stet](src/record.stet).
 
 - **What's written comes back.** If `rain_encode` gives a message, `rain_decode` accepts it with the
   same tables and work limit, and gives every reading back in order: missing as missing, a trace as a
@@ -110,8 +149,17 @@ The claims on `decode` and `encode` are in [rain.stet](rain.stet). They use the 
   holds every number that it could before.
 - **Circular tables are refused.** In tables that are accepted, no sequence contains itself, however
   indirectly. The check for that never finds a circle where there's none.
-- **No input crashes the library or makes it loop forever.** `rain_Tables_parse`, `rain_decode` and
-  `rain_encode` end without a panic on any tables, message, codes or readings, as long as memory lasts.
+- **No input crashes the library or makes it loop forever.** `rain_Tables_parse`, `rain_decode`,
+  `rain_encode`, and adding to a record and listing it, end without a panic on any tables, message,
+  codes or readings, as long as memory lasts.
+- **The daily record follows the rules of dating and settling above.** It accepts just the messages
+  that `rain_decode` does, gives the exact number of readings left out, and is unchanged by a message
+  that it refuses. It lists one entry for each station and date that has a dated reading, and no
+  others, in order.
+- **A record's entries depend only on which bulletins were added,** and not on their order or how often
+  each came. A station's entries depend only on the readings that were dated to that station.
+- **A day's rain is a reading that was sent for that station and date,** exactly, and no reading that
+  counts for that day differs from it.
 - `rain_Amount_units_at` gives the exact answer, and fails only if 64 bits can't hold one.
 - As text, only a missing value is `missing`, and only a trace is `trace`, in both directions.
 
@@ -132,10 +180,12 @@ rests on checking an answer at run time.
 - An observation's depth and repetition, where a problem is said to be in the tables or the readings,
   and that a message has no more widenings than it needs.
 - How long a call takes. One message of 3 million readings is written and read back, and so is one
-  that's 16,384 sequences deep.
+  that's 16,384 sequences deep. Thirty years from 600 stations go through `days` and `months`, shuffled.
 - A number's digits as text, and the C programs, which run under sanitizers, on damaged files too.
   That includes refusing a report that's cut inside a line, and that one station's odd reading leaves
-  the other stations' rows alone.
+  the other stations' rows alone. It also includes all that `days` and `months` print and report, and
+  so the monthly counts and totals, which the job works out from the record's entries.
 
 ## What's checked at run time
-A value from C is checked as it comes in, and one whose `kind` is none of the three aborts.
+A value from C is checked as it comes in, and one whose `kind` is none of the three aborts. So
+does a date that isn't real.

@@ -17,6 +17,9 @@ None.
 10. A day's rain is always a reading that was sent for that station and date, exactly. Where the
     readings that count differ, none is chosen.
 11. One station's readings never change another station's entries in the record, or its rows.
+12. Headings and damage never cost a whole message, wherever they are in the file.
+13. Every byte of a file is in just one whole message, heading or reported stretch of damage.
+14. A file of nothing but whole messages is read as just those messages, with no damage.
 
 ## Other rules
 - A trace is refused in any field but rainfall, and negative rainfall is refused.
@@ -47,8 +50,16 @@ None.
 - rainjob's work limit is 1,000,000 steps for each message, unless WORK_LIMIT sets another. There's
   none for a whole file.
 - `rainjob write` stops at the first bad bulletin, or line with a zero byte or no ending, and doesn't
-  write the bulletin in progress. `show` and `stats` report a bad message and go on, if they can tell
-  where it ends, as they can after a wrong checksum. All three then exit with 1.
+  write the bulletin in progress. It then exits with 1.
+- `show`, `stats`, `days` and `months` read every whole message, which is one whose marks, sizes and
+  checksum are right. They take the one that starts earliest, and go on from its end. If the tables or
+  the work limit refuse it, it's reported and skipped, and nothing inside it is read.
+- An unbroken stretch of other bytes is a heading if it has at most 200, all of them printable ASCII, CR
+  or LF, and ends with CR or LF. That's passed over in silence. Any other stretch is damage, and that
+  includes a heading or a second broken message that touches it.
+- Standard error names each stretch of damage once, with its starting byte, its length, and the reason
+  that `rain_decode` would give for those bytes alone. Positions count from the start of the file.
+  Everything else is still printed, and the exit is 1.
 - `rainjob show` indents at most 20 repeats, and cuts a name or a unit short after 200 bytes.
 - `rainjob stats` adds each 013011 to the last 001001 before it in the same bulletin. With none,
   or a missing one, it goes in the row `missing`. A station that's a trace has the row `trace`.
@@ -66,8 +77,8 @@ None.
 - Only the readings with a day's highest correction number count. If all are missing, so is the day.
   Otherwise those that aren't have to agree by exact value, and the one at the finest scale is kept. If
   any two differ, as a trace and zero do, the day is disputed.
-- `rainjob days` and `months` treat a bad message as `stats` does, and it adds nothing to the record.
-  They name each disputed day once, even in a month that loses its row, and each message with readings
+- In `rainjob days` and `months`, damage and skipped messages add nothing to the record. The two
+  name each disputed day once, even in a month that loses its row, and each message with readings
   left out, every time that it comes. They print all other rows, and exit with 1 if anything was named.
 - `rainjob months` counts a day that was never sent as missing, and totals as `stats` does, taking a
   disputed day as missing. Settled rain that would cost a station its row in `stats` costs it only that

@@ -11,10 +11,14 @@ import ./src/format { entries_in }
 import ./src/frame { checksum_shows_change, codes_in, has_marks_and_sizes, is_framed }
 import ./src/problem { Problem }
 import ./src/record
+import ./src/search
 import ./src/tables { Tables }
 
 // Bulletins' rainfall by station and date, with their corrections applied.
 pub type DailyRecord = record.DailyRecord
+
+// A whole message in a file, or damage.
+pub type Stretch = search.Stretch
 
 // A message's own codes, and the fields that they expand to, in order.
 pub data Bulletin { codes: List<Code>, observations: List<Observation> }

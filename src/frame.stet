@@ -75,6 +75,19 @@ export fn message_size(bytes: [u8]) -> Size fails Problem {
   size
 }
 
+// Returns the size of the whole message that starts there in a file, if one does.
+pub fn whole_size_at(file: [u8], start: Size) -> Size? {
+  require start <= file.size
+
+  size = message_size(file[start..]) catch _ { return none }
+  code_count = Int(file.load_be16(start + 8))
+  if min_size + 2 * code_count > size { return none }
+
+  data_end = start + size - trailer_size
+  if file.load_be32(data_end) != crc32(0, file[start..data_end]) { return none }
+  size
+}
+
 pub fn unwrap(message: [u8]) -> Frame fails Problem {
   claim succeeds == is_framed(message)
   claim if fails problem {

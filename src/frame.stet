@@ -11,6 +11,7 @@
 must not panic
 
 import crc { crc32, crc32_of }
+import ./checksums { Checksums }
 import ./code { Code, from_bits, to_bits }
 import ./problem { Problem }
 
@@ -75,16 +76,17 @@ export fn message_size(bytes: [u8]) -> Size fails Problem {
   size
 }
 
-// Returns the size of the whole message that starts there in a file, if one does.
-pub fn whole_size_at(file: [u8], start: Size) -> Size? {
-  require start <= file.size
+// Returns the size of the whole message that starts there in the file, if one does.
+pub fn whole_size_at(checksums: Checksums, start: Size) -> Size? {
+  require start <= checksums.file.size
 
+  file = checksums.file
   size = message_size(file[start..]) catch _ { return none }
   code_count = Int(file.load_be16(start + 8))
   if min_size + 2 * code_count > size { return none }
 
   data_end = start + size - trailer_size
-  if file.load_be32(data_end) != crc32(0, file[start..data_end]) { return none }
+  if file.load_be32(data_end) != checksums.between(start, data_end) { return none }
   size
 }
 

@@ -2,6 +2,7 @@
 
 must only panic explicitly
 
+import ./checksums { Checksums }
 import ./frame { unwrap, whole_size_at }
 import ./problem { Fault }
 
@@ -22,9 +23,10 @@ pub data Stretch {
 // Each unbroken stretch of other bytes is damage, unless it's a heading, and those aren't listed. A
 // heading has at most 200 bytes, all of them printable ASCII, CR or LF, and ends with CR or LF.
 export fn find_messages(file: [u8]) -> List<Stretch> {
+  checksums = Checksums(file)
   var found = List<Stretch>(), gap_start = 0, at = 0
   while at < file.size {
-    if whole_size_at(file, at) is some(size) {
+    if whole_size_at(checksums, at) is some(size) {
       if damage_in(file, gap_start, at) is some(damage) { found.push(damage) }
       found.push(Stretch { start: at, size, damage: none })
       at += size

@@ -86,6 +86,17 @@ test "a message that's cut within its first four bytes can pass for part of a he
   expect find_messages(concat([sized(32)[..5], heading])) == [damaged(0, 26, :truncated)]
 }
 
+test "a message is found behind thousands of false starts that end where it does" {
+  (count, size) = (5000, 3000)
+  var file = List<u8>()
+  for left in reverse 1..=count {
+    file.extend(concat(["RAIN", u32(10 * left + size).be_bytes(), [0, 0]]))
+  }
+
+  file.extend(sized(size))
+  expect find_messages(file) == [damaged(0, 10 * count, :truncated), whole(10 * count, size)]
+}
+
 // The rules in the plainest way, which tries every start with every end.
 fn plain_search(file: [u8]) -> List<Stretch> {
   var found = List<Stretch>(), from = 0

@@ -205,23 +205,26 @@ static bool with_bulletin(const Message *message, void (*visit)(const rain_Bulle
   return true;
 }
 
-// Visits each message in a file, and returns whether all were good. It goes on past one that isn't,
-// as long as it can tell where that one ends.
+static bool skip_damage(const char *path, rain_Stretch stretch) {
+  fprintf(stderr, "rainjob: %s: skipped %" PRId64 " %s at byte %" PRId64 ": ", path, stretch.size,
+          stretch.size == 1 ? "byte" : "bytes", stretch.start);
+  print_text(stderr, rain_Problem_message(&(rain_Problem){.fault = stretch.damage.value}));
+  fputc('\n', stderr);
+  return false;
+}
+
+// Visits each whole message in a file and reports its damage. Returns whether all was good.
 static bool each_message(const rain_Tables *tables, const char *path, bool (*visit)(const Message *)) {
   rain_Bytes file = read_file(path);
+  rain_StretchList found = rain_find_messages(file);
   bool is_ok = true;
-  for (size_t at = 0; at < file.size;) {
-    rain_IntOrProblem size = rain_message_size((rain_Bytes){file.data + at, file.size - at});
-    if (size.kind == rain_IntOrProblem_failed) {
-      print_problem(path, "stopped at byte", at, size.failed);
-      is_ok = false;
-      break;
-    }
-
-    is_ok &= visit(&(Message){tables, path, at, {file.data + at, (size_t)size.ok}});
-    at += (size_t)size.ok;
+  for (size_t i = 0; i < found.size; i++) {
+    rain_Stretch each = found.data[i];
+    Message message = {tables, path, (size_t)each.start, {file.data + each.start, (size_t)each.size}};
+    is_ok &= each.damage.is_some ? skip_damage(path, each) : visit(&message);
   }
 
+  rain_drop_StretchList(&found);
   free((void *)file.data);
   return is_ok;
 }

@@ -148,12 +148,12 @@ printf 'bulletin 013011 013011 013011\n013011 1\n013011 missing\n013011 trace\n'
 { sent 7 2026-01-01 1; "$rainjob" write tables.csv bare.txt; } > all.rain
 rows 7,2026-01-01,1.0,0 | prints days "$(left_out 33 '2 readings')"
 
-# A damaged correction is skipped, and a file is read as far as it's whole.
+# A correction that's damaged or cut short is skipped.
 { head -c 24 fix.rain; printf '\377'; tail -c +26 fix.rain; cat f.rain; head -c 20 fix.rain; } > all.rain
-skipped="all.rain: skipped the message at byte 0: the message's checksum doesn't match its bytes"
-stopped="all.rain: stopped at byte $(cat fix.rain f.rain | wc -c): the message is cut short"
-prints days "$skipped" "$stopped" < f.days
-prints months "$skipped" "$stopped" < f.months
+skipped="all.rain: skipped 35 bytes at byte 0: the message's checksum doesn't match its bytes"
+cut="all.rain: skipped 20 bytes at byte $(cat fix.rain f.rain | wc -c): the message is cut short"
+prints days "$skipped" "$cut" < f.days
+prints months "$skipped" "$cut" < f.months
 
 # If the damage comes with a right checksum, it reaches the dates and the corrections.
 for at in $(seq "$(head -c -8 fix.rain | wc -c)"); do

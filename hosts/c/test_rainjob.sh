@@ -72,7 +72,7 @@ refused "greedy.rain: skipped the message at byte 0: code 101000: the repeat's c
 diff shown.txt output
 
 head -c 70 february.rain > cut.rain
-refused 'cut.rain: stopped at byte 58: the message is cut short' show tables.csv cut.rain
+refused 'cut.rain: skipped 12 bytes at byte 58: the message is cut short' show tables.csv cut.rain
 
 heading=station,wet,dry,trace,missing,total,most
 row_a=83781,1,0,0,0,12.500,12.500
@@ -100,7 +100,7 @@ printf '\r' >> cut.txt
 printf '%s\n' $heading $row_a 83784,1,0,0,0,68.000,68.000 | diff - stats.csv
 
 # One bit is flipped, which would make 12.5 mm 217.3. The message after it is still read.
-mismatch="skipped the message at byte 0: the message's checksum doesn't match its bytes"
+mismatch="skipped 26 bytes at byte 0: the message's checksum doesn't match its bytes"
 { head -c 16 a.rain; printf '\303'; tail -c +18 a.rain; cat a.rain; } > flipped.rain
 refused "flipped.rain: $mismatch" stats tables.csv flipped.rain
 printf '%s\n' $heading $row_a | diff - output
@@ -115,8 +115,8 @@ printf 'bulletin 013011\n013011 0\n' > day.txt
 test "$(wc -c < month.rain)" -eq 64
 test "$(wc -c < day.rain)" -eq 22
 head -c 42 month.rain | cat - day.rain > spliced.rain
-refused "spliced.rain: $mismatch" stats tables.csv spliced.rain
-echo $heading | diff - output
+refused 'spliced.rain: skipped 42 bytes at byte 0: the message is cut short' stats tables.csv spliced.rain
+printf '%s\n' $heading missing,0,1,0,0,0.000,0.000 | diff - output
 
 # Whichever byte of a file is damaged, that's reported. If its two messages then get right
 # checksums, the damage reaches their codes and fields.

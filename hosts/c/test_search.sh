@@ -1,9 +1,10 @@
 #!/bin/sh
-# Tests reading past headings and damage. It takes the batch job's path, and starts in the package's
-# folder.
+# Tests reading past headings and damage. It takes the paths of the batch job and the example that
+# searches by itself, and starts in the package's folder.
 set -eu
 
 . hosts/c/test_setup.sh
+example=$2
 
 # Runs all four commands on all.rain. They have to print just what they do on the given files of
 # whole messages. Any other arguments are the complaints, and the exit has to be 1 just if there are
@@ -56,7 +57,15 @@ cat a cut_b c > all.rain
 reads 'a c' "skipped 20 bytes at byte 58: $cut_short"
 has_days $a_but_last $c_row
 
-# Nor does it if the next one ends just where it would have.
+# Another program finds the same.
+"$example" < all.rain > output
+diff - output <<END
+58 bytes at 0: a whole message
+20 bytes at 58: damage, since $cut_short
+35 bytes at 78: a whole message
+END
+
+# The next message is read even if it ends just where the cut one would have.
 head -c 23 a | cat - c b > all.rain
 reads 'c b' "skipped 23 bytes at byte 0: $cut_short"
 has_days $b_row $c_row

@@ -80,6 +80,14 @@ export fn message_size(bytes: [u8]) -> Size fails Problem {
 pub fn whole_size_at(checksums: Checksums, start: Size) -> Size? {
   require start <= checksums.file.size
 
+  claim if result is some(size) {
+    start + size <= checksums.file.size and is_framed(checksums.file[start..start + size])
+  }
+
+  claim every end in start..=checksums.file.size {
+    if is_framed(checksums.file[start..end]) { result is some(size) and start + size == end }
+  }
+
   file = checksums.file
   size = message_size(file[start..]) catch _ { return none }
   code_count = Int(file.load_be16(start + 8))

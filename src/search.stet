@@ -3,7 +3,7 @@
 must only panic explicitly
 
 import ./checksums { Checksums }
-import ./frame { unwrap, whole_size_at }
+import ./frame { is_framed, unwrap, whole_size_at }
 import ./problem { Fault }
 
 const max_heading_size = 200
@@ -16,6 +16,50 @@ pub data Stretch {
   damage: Fault?,
 }
 
+spec fn Stretch.end(self) -> Int { @start + @size }
+
+spec fn is_heading_text(bytes: [u8]) -> Bool {
+  1 <= bytes.size <= 200
+    and (bytes[bytes.size - 1] == 13 or bytes[bytes.size - 1] == 10)
+    and every byte in bytes { 32 <= byte <= 126 or byte == 13 or byte == 10 }
+}
+
+// Whether the stretch is what it says. Damage is neither a whole message nor a heading.
+spec fn Stretch.is_true_of(self, file: [u8]) -> Bool {
+  @start < @end() <= file.size
+    and (@damage is none) == is_framed(file[@start..@end()])
+    and (@damage is none or not is_heading_text(file[@start..@end()]))
+}
+
+// Where the first n stretches end, and where what comes after them starts.
+spec fn end_of(found: [Stretch], n: Int) -> Int { found.get(n - 1)?.end() else 0 }
+
+spec fn start_after(found: [Stretch], n: Int, file: [u8]) -> Int {
+  found.get(n)?.start else file.size
+}
+
+spec fn is_damage(found: [Stretch], index: Int) -> Bool {
+  found.get(index) is some(each) and each.damage is not none
+}
+
+// Whether the first n stretches are properly joined to what comes next, which starts at `next`.
+// Either the two touch and aren't both damage, or there's a heading between them and neither is.
+spec fn is_joined(file: [u8], found: [Stretch], n: Int, next: Int) -> Bool {
+  end = end_of(found, n)
+  if end == next { return not (is_damage(found, n - 1) and is_damage(found, n)) }
+  0 <= end < next <= file.size
+    and is_heading_text(file[end..next])
+    and not (is_damage(found, n - 1) or is_damage(found, n))
+}
+
+spec fn is_in_a_message(found: [Stretch], at: Int) -> Bool {
+  any each in found { each.damage is none and each.start <= at < each.end() }
+}
+
+spec fn starts_a_message(file: [u8], start: Int) -> Bool {
+  0 <= start and any end in start..=file.size { is_framed(file[start..end]) }
+}
+
 // Lists a file's whole messages and its damage, in order. A message is whole if its marks, sizes
 // and checksum are right, though the tables or the work limit may still refuse it. The search takes
 // the one that starts earliest, and goes on from its end.
@@ -23,9 +67,33 @@ pub data Stretch {
 // Each unbroken stretch of other bytes is damage, unless it's a heading, and those aren't listed. A
 // heading has at most 200 bytes, all of them printable ASCII, CR or LF, and ends with CR or LF.
 export fn find_messages(file: [u8]) -> List<Stretch> {
+  claim every each in result { each.is_true_of(file) }
+  claim every each in result { each.damage == fault_in(file[each.start..each.end()]) }
+
+  // The stretches are in order, and nothing but headings is left between them or at either end.
+  claim every n in 0..=result.size { is_joined(file, result, n, start_after(result, n, file)) }
+
+  // No whole message starts in a heading or in damage.
+  claim every at in 0..file.size {
+    if starts_a_message(file, at) { is_in_a_message(result, at) }
+  }
+
+  claim never panics
+  claim terminates
+
   checksums = Checksums(file)
   var found = List<Stretch>(), gap_start = 0, at = 0
   while at < file.size {
+    invariant 0 <= gap_start <= at <= file.size
+    invariant gap_start == end_of(found, found.size) and not is_damage(found, found.size - 1)
+    invariant every each in found { each.is_true_of(file) }
+    invariant every each in found { each.damage == fault_in(file[each.start..each.end()]) }
+    invariant every n in 0..found.size { is_joined(file, found, n, found[n].start) }
+    invariant every start in gap_start..at { not starts_a_message(file, start) }
+    invariant every start in 0..gap_start {
+      if starts_a_message(file, start) { is_in_a_message(found, start) }
+    }
+
     if whole_size_at(checksums, at) is some(size) {
       if damage_in(file, gap_start, at) is some(damage) { found.push(damage) }
       found.push(Stretch { start: at, size, damage: none })
@@ -50,12 +118,17 @@ fn damage_in(file: [u8], start: Size, end: Size) -> Stretch? {
 }
 
 fn is_heading(bytes: [u8]) -> Bool {
+  claim result == is_heading_text(bytes)
+
   bytes.size <= max_heading_size
     and bytes.all(byte => byte is ' '..='~' | '\r' | '\n')
     and bytes.last() is some('\r' | '\n')
 }
 
 fn fault_in(bytes: [u8]) -> Fault? {
+  claim (result is none) == is_framed(bytes)
+  claim if unwrap(bytes) fails problem { result == problem.fault }
+
   _ = unwrap(bytes) catch problem { return problem.fault }
   none
 }

@@ -2,9 +2,13 @@
 
 must only panic explicitly
 
+part proofs/search
+
+import ../rain { decode }
 import ./checksums { Checksums }
 import ./frame { is_framed, unwrap, whole_size_at }
 import ./problem { Fault }
+import ./tables { Tables }
 
 const max_heading_size = 200
 
@@ -131,4 +135,68 @@ fn fault_in(bytes: [u8]) -> Fault? {
 
   _ = unwrap(bytes) catch problem { return problem.fault }
   none
+}
+
+// Whatever comes before and after a whole message, it's found. Only another whole message that
+// starts earlier and overlaps it can take its place.
+pub proof fn no_message_is_lost(file: [u8], start: Size, size: Size) {
+  require start + size <= file.size <= Size.max_items(), is_framed(file[start..start + size])
+  require every from in 0..start {
+    every to in start + 1..=file.size { not is_framed(file[from..to]) }
+  }
+
+  claim find_messages(file).has(Stretch { start, size, damage: none })
+
+  prove starts_a_message(file, start)
+
+  found = find_messages(file)
+  prove is_in_a_message(found, start)
+  if found.first_where(each => each.damage is none and each.start <= start < each.end())
+      is some(each) {
+    prove is_framed(file[each.start..each.end()])
+    prove each.start == start
+    prove each.size == size
+  }
+}
+
+// No byte is listed twice, and one that isn't listed is in a heading between its neighbors.
+pub proof fn every_byte_has_one_place(file: [u8], at: Int) {
+  require 0 <= at < file.size
+
+  spec found = find_messages(file)
+
+  claim every j in 0..found.size {
+    every i in 0..j { found[i].end() <= found[j].start }
+  }
+
+  claim (any each in found { each.start <= at < each.end() }) or any n in 0..=found.size {
+    end_of(found, n) <= at < start_after(found, n, file)
+      and is_heading_text(file[end_of(found, n)..start_after(found, n, file)])
+  }
+
+  prove every j in 0..found.size {
+    every i in 0..j { found[i].end() <= found[j].start }
+  } by {
+    earlier_ones_end_first(file, found, j)
+  }
+
+  has_a_place(file, found, at, found.size)
+}
+
+// A file of nothing but whole messages gives just those.
+pub proof fn whole_file_gives_its_messages(file: [u8], messages: [Stretch]) {
+  require every each in messages { each.damage is none and each.is_true_of(file) }
+  require every n in 0..=messages.size { end_of(messages, n) == start_after(messages, n, file) }
+
+  claim find_messages(file) == messages
+
+  first_ones_agree(file, find_messages(file), messages, messages.size)
+}
+
+// The reason for damage is the one that `decode` gives for those bytes alone.
+pub proof fn damage_has_its_own_reason(file: [u8], each: Stretch, tables: Tables, work_limit: Int) {
+  require find_messages(file).has(each), each.damage is not none
+
+  claim decode(tables, file[each.start..each.end()], work_limit) fails problem
+    and each.damage == problem.fault
 }

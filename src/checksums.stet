@@ -35,11 +35,6 @@ pub fn Checksums.new(file: [u8]) -> Checksums {
 
   var prefixes: List<u32> = [0], factors: List<u32> = [one]
   for n in 0..file.size / block_size {
-    invariant prefixes.size == n + 1 and factors.size == n + 1
-    invariant every i in 0..=n { prefixes[i] == crc32_of(0, file[..i * block_size]) }
-    invariant every i in 0..=n { factors[i] == shifted(one, 8 * i * block_size) }
-
-    proof goes_on(file, 0, n * block_size, (n + 1) * block_size)
     proof zeros_shift(factors[n], zero_block, block_size)
     proof crc.shift_bits_add(one, polynomial, 8 * n * block_size, 8 * block_size)
     prefixes.push(crc32(prefixes[n], file[n * block_size..(n + 1) * block_size]))

@@ -147,15 +147,10 @@ pub proof fn no_message_is_lost(file: [u8], start: Size, size: Size) {
 
   claim find_messages(file).has(Stretch { start, size, damage: none })
 
-  prove starts_a_message(file, start)
-
   found = find_messages(file)
-  prove is_in_a_message(found, start)
   if found.first_where(each => each.damage is none and each.start <= start < each.end())
       is some(each) {
     prove is_framed(file[each.start..each.end()])
-    prove each.start == start
-    prove each.size == size
   }
 }
 

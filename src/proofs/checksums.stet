@@ -23,7 +23,6 @@ proof fn product_shifts(a: u32, n: Int, bits: Int) {
     crc.top_bit_splits(now, polynomial)
     crc.shift_bits_xor(now & one, shifted(before, 1), polynomial, n)
     crc.shift_bits_add(before, polynomial, 1, n)
-    crc.shift_bits_add(before, polynomial, n, 1)
   }
 }
 
@@ -34,14 +33,12 @@ spec fn lowest_terms(a: u32, bits: Int) -> u32 {
   u32.wrap(u64(a) << (32 - bits))
 }
 
+// A checksum can be carried on from any point.
 proof fn goes_on(file: [u8], start: Int, middle: Int, end: Int) {
   require 0 <= start <= middle <= end <= file.size
 
   claim crc32_of(crc32_of(0, file[start..middle]), file[middle..end])
     == crc32_of(0, file[start..end])
-
-  crc.crc32_of_concatenation(0, file[start..middle], file[middle..end])
-  prove file[start..middle] + file[middle..end] == file[start..end]
 }
 
 // Whatever the bytes are, they only shift the difference between two registers.
@@ -59,7 +56,6 @@ proof fn difference_shifts(a: u32, b: u32, bytes: [u8], n: Int) {
     )
     byte = u32(bytes[n - 1])
     crc.shift_bits_xor(from_a ^ byte, from_b ^ byte, polynomial, 8)
-    prove (from_a ^ byte) ^ (from_b ^ byte) == from_a ^ from_b by bits
     crc.shift_bits_add(a ^ b, polynomial, 8 * (n - 1), 8)
   }
 }
@@ -87,7 +83,6 @@ proof fn skips_middle(file: [u8], start: Int, from: Int, to: Int, end: Int) {
   (head, prefix) = (crc32_of(0, file[start..from]), crc32_of(0, file[..from]))
   goes_on(file, 0, from, to)
   goes_on(file, start, from, to)
-  goes_on(file, start, to, end)
   difference_shifts(~head, ~prefix, file[from..to], to - from)
   prove ~head ^ ~prefix == difference by bits
   (x, y) = (

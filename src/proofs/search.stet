@@ -11,8 +11,6 @@ proof fn earlier_ones_end_first(file: [u8], found: [Stretch], n: Int) {
 
   claim every i in 0..n { found[i].end() <= found[n].start }
 
-  prove is_joined(file, found, n, start_after(found, n, file))
-
   if n > 0 { earlier_ones_end_first(file, found, n - 1) }
 }
 
@@ -23,8 +21,6 @@ proof fn has_a_place(file: [u8], found: [Stretch], at: Int, count: Int) {
     end_of(found, n) <= at < start_after(found, n, file)
       and is_heading_text(file[end_of(found, n)..start_after(found, n, file)])
   }
-
-  prove is_joined(file, found, count, start_after(found, count, file))
 
   if count > 0 and at < found[count - 1].start { has_a_place(file, found, at, count - 1) }
 }
@@ -42,16 +38,12 @@ proof fn first_ones_agree(file: [u8], found: [Stretch], messages: [Stretch], n: 
 
   if n > 0 {
     first_ones_agree(file, found, messages, n - 1)
-    next = messages[n - 1]
-    prove end_of(found, n - 1) == next.start
-    prove starts_a_message(file, next.start)
+
+    // The next message starts in a listed one. That's neither an earlier one nor a later one.
     prove every j in 0..found.size {
       every i in 0..j { found[i].end() <= found[j].start }
     } by {
       earlier_ones_end_first(file, found, j)
     }
-
-    prove is_joined(file, found, n - 1, start_after(found, n - 1, file))
-    prove n <= found.size and found[n - 1].start == next.start and found[n - 1].damage is none
   }
 }

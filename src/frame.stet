@@ -98,7 +98,9 @@ pub fn whole_size_at(checksums: Checksums, start: Size) -> Size? {
   size
 }
 
-pub fn unwrap(message: [u8]) -> Frame fails Problem {
+// With the checksum's vector code inside it, all of `decode` is also built for newer processors,
+// and reads fields faster. That's why this is inline.
+pub inline fn unwrap(message: [u8]) -> Frame fails Problem {
   claim succeeds == is_framed(message)
   claim if fails problem {
     (problem.fault is :bad_checksum) == has_marks_and_sizes(message)
@@ -121,6 +123,8 @@ pub fn unwrap(message: [u8]) -> Frame fails Problem {
 
   var codes = List<Code>()
   for i in 0..code_count {
+    invariant codes.size == i and every j in 0..i { codes[j] == code_at(message, 10 + 2 * j) }
+
     codes.push(from_bits(message.load_be16(header_size + 2 * i)))
   }
 

@@ -3,7 +3,8 @@ A library for C programs that reads and writes table-driven rainfall bulletins, 
 relative of BUFR. A message begins with codes, which expand through your tables into bit fields,
 repeated groups and changes of precision. The library decodes a whole message into labeled
 observations, and writes new ones, widening a field when an extreme reading needs it. It also keeps a
-daily record, in which resent, late and corrected bulletins come to one entry for each station and date.
+daily record, in which resent, late and corrected bulletins come to one entry for each station and date,
+and finds the whole messages in a file that has headings or damage.
 
 ## Try it
     stet release rain.stet --lib c -o dist/c
@@ -33,15 +34,17 @@ rainjob is a small batch job that keeps the files and the statistics. The last c
     83784,2026-02,2,0,0,26,0,695.300,682.800
 
 ## Calling it from C
-Start from [hosts/c/example.c](hosts/c/example.c), which builds in the same way, or for the daily
-record from [hosts/c/example_record.c](hosts/c/example_record.c). dist/c/rain.h has the details.
+Start from [hosts/c/example.c](hosts/c/example.c), which builds in the same way.
+[hosts/c/example_record.c](hosts/c/example_record.c) keeps a daily record, and
+[hosts/c/example_search.c](hosts/c/example_search.c) searches a file. dist/c/rain.h has the details.
 
 | Call | What it does |
 |-|-|
 | `rain_Tables_parse` | Reads and checks tables. Threads can share the result |
 | `rain_decode` | Turns one message into its codes and observations |
 | `rain_encode` | Turns codes and readings into one message |
-| `rain_message_size` | Finds where a message ends, in a file that has several. It ignores the checksum |
+| `rain_find_messages` | Lists a file's whole messages and its damage, with each one's start and size |
+| `rain_message_size` | Finds where the message at the start of some bytes ends. It ignores the checksum |
 | `rain_DailyRecord_new` | Makes an empty daily record. While one thread adds to it, no other may use it |
 | `rain_DailyRecord_add` | Decodes one message into the record, and says how many readings were left out |
 | `rain_DailyRecord_entries` | Lists the record's entries, by station number and then date |
@@ -55,6 +58,24 @@ record from [hosts/c/example_record.c](hosts/c/example_record.c). dist/c/rain.h 
 - Free each result with its `rain_drop_` function. Observations' names point into the tables.
 - Each code takes one step of the **work limit** whenever it's followed. Decoding takes about 80
   bytes for each observation, so choose a limit that you have the memory for. Running out aborts.
+
+## Headings and damage
+`show`, `stats`, `days` and `months` read every **whole** message, which is one whose marks, sizes and
+checksum are right. They take the one that starts earliest in the file, and go on from its end. If the
+tables or the work limit refuse it, it's reported and skipped.
+
+Each unbroken stretch of other bytes, before, between or after those messages, is one of two things.
+- It's a **heading** if it has at most 200 bytes, all of them printable ASCII (32 to 126), CR or LF,
+  and ends with CR or LF. A heading is passed over in silence.
+- Otherwise it's **damage**. Standard error names it once, with the reason why those bytes alone aren't
+  a message. Everything else is still printed, and the exit is 1.
+
+Positions count from 0, at the start of the file:
+
+    rainjob: season.rain: skipped 20 bytes at byte 58: the message is cut short
+
+A heading that touches a broken message is part of the same damage. If it comes first, the reason is
+that the bytes don't begin with RAIN.
 
 ## The daily record
 **Dating.** Each rainfall reading (013011) takes the last station (001001), year (004001), month
@@ -72,8 +93,8 @@ counted as such unless it's missing.
 missing. A disputed day adds nothing to `total` or `most`. Settled rain that's negative, or a total that
 can't be kept exactly in thousandths, costs that station its row for that month.
 
-`days` and `months` name bad messages, readings that were left out, disputed days and lost rows on
-standard error. They print all the other rows, and then exit with 1.
+`days` and `months` name damage, skipped messages, readings that were left out, disputed days and lost
+rows on standard error. They print all the other rows, and then exit with 1.
 
 ## The format
 **Tables** are CSV in UTF-8, as in [demo/tables.csv](demo/tables.csv). An element has a kind, a
@@ -123,11 +144,16 @@ adds no room for a repeat's count, and it takes no steps.
   thirty years from 600 stations, `days` and `months` take 1.1 GB and 3 to 7 seconds.
 - A file or a report that's cut exactly between two bulletins looks whole, since nothing says how many
   it should have.
+- **A whole message is read even if it lay inside a damaged one.**
+- **A message that's cut within its first four bytes can pass for part of a heading,** and is then
+  not reported.
+- The search takes a whole file in memory, and its list takes 24 bytes for each message or stretch of
+  damage.
 
 ## What's proved
 The claims on `decode` and `encode` are in [rain.stet](rain.stet). They use the format's rules, which
 [src/format.stet](src/format.stet) states for proofs. Those on the daily record are in
-[src/record.stet](src/record.stet).
+[src/record.stet](src/record.stet), and those on the search are in [src/search.stet](src/search.stet).
 
 - **What's written comes back.** If `rain_encode` gives a message, `rain_decode` accepts it with the
   same tables and work limit, and gives every reading back in order: missing as missing, a trace as a
@@ -150,8 +176,14 @@ The claims on `decode` and `encode` are in [rain.stet](rain.stet). They use the 
 - **Circular tables are refused.** In tables that are accepted, no sequence contains itself, however
   indirectly. The check for that never finds a circle where there's none.
 - **No input crashes the library or makes it loop forever.** `rain_Tables_parse`, `rain_decode`,
-  `rain_encode`, and adding to a record and listing it, end without a panic on any tables, message,
-  codes or readings, as long as memory lasts.
+  `rain_encode`, `rain_find_messages`, and adding to a record and listing it, end without a panic on any
+  tables, message, file, codes or readings, as long as memory lasts.
+- **Headings and damage never cost a whole message.** `rain_find_messages` lists it wherever it is in
+  the file, unless another whole message starts earlier and overlaps it. All that it lists as a message
+  is whole, and a file of nothing but whole messages gives just those.
+- **Every byte of a file is in just one listed message, heading or listed stretch of damage.** The list
+  is in order. Damage is never a heading by itself, is never split in two, and comes with the reason
+  that `rain_decode` gives for those bytes alone.
 - **The daily record follows the rules of dating and settling above.** It accepts just the messages
   that `rain_decode` does, gives the exact number of readings left out, and is unchanged by a message
   that it refuses. It lists one entry for each station and date that has a dated reading, and no
@@ -170,7 +202,8 @@ rests on checking an answer at run time.
 - That the format's rules in src/format.stet are the ones on this page. The library is compared with
   messages worked by hand, and with a separate plain reader on random tables and messages.
 - That wider damage is refused, as when a message is cut short and another ends where it would have.
-  About one such accident in four billion has the right checksum by chance.
+  About one such accident in four billion has the right checksum by chance. The search then takes the
+  two for one whole message.
 - Turning the tables' rows into entries and looking those up, and that good tables are accepted. The
   proofs hold for whatever entries were read.
 - The check, before any data is read, that a list's codes are known and that each repeat has a whole
@@ -181,10 +214,12 @@ rests on checking an answer at run time.
   and that a message has no more widenings than it needs.
 - How long a call takes. One message of 3 million readings is written and read back, and so is one
   that's 16,384 sequences deep. Thirty years from 600 stations go through `days` and `months`, shuffled.
+  100 MB of false starts that all reach the same end mark go through `stats`, in about two seconds.
 - A number's digits as text, and the C programs, which run under sanitizers, on damaged files too.
   That includes refusing a report that's cut inside a line, and that one station's odd reading leaves
   the other stations' rows alone. It also includes all that `days` and `months` print and report, and
-  so the monthly counts and totals, which the job works out from the record's entries.
+  so the monthly counts and totals, which the job works out from the record's entries. That the four
+  commands read each message that the search lists, and report its damage, is only tested too.
 
 ## What's checked at run time
 A value from C is checked as it comes in, and one whose `kind` is none of the three aborts. So

@@ -151,6 +151,9 @@ adds no room for a repeat's count, and it takes no steps.
   damage.
 
 ## What's proved
+The proofs cover the library's calls. All that `rainjob` does with their answers, such as adding up
+totals and printing rows, is only tested.
+
 The claims on `decode` and `encode` are in [rain.stet](rain.stet). They use the format's rules, which
 [src/format.stet](src/format.stet) states for proofs. Those on the daily record are in
 [src/record.stet](src/record.stet), and those on the search are in [src/search.stet](src/search.stet).
@@ -164,35 +167,40 @@ The claims on `decode` and `encode` are in [rain.stet](rain.stet). They use the 
   if its reading is missing.
 - **`rain_decode` follows the format's rules on any bytes.** It accepts just the messages that they
   do, and gives the same codes and values, with each element's name and unit from the tables.
-- **`rain_encode` accepts good readings.** It refuses them only if the codes can't be expanded within
-  the work limit, the readings don't match the fields, one can't be stored exactly in 56 bits from its
-  field's reference, or the frame can't hold the codes and the data once the fields are widened.
+- **`rain_encode` accepts good readings.** It refuses them only if:
+  - the codes or a repeat's count break the format's rules or the work limit
+  - the readings don't match the fields
+  - a reading is too fine or too low for its field, needs over 56 bits, or is a trace outside rainfall
+  - once it's widened, the message would have over 65,535 codes, or take 4 GiB or more.
 - **A repeat's count is refused at once exactly when it's more than the bits or the steps that are
   left.** For the writer, it's the readings or the steps. A message gives no more observations than
   the work limit, or than it has bits.
 - **A change of precision is exact.** It gives a field the width, scale and reference above, and is
-  refused just when one of them is beyond its limit. Under 207YYY, a field that isn't refused still
-  holds every number that it could before.
+  refused just when one of them is beyond its limit. If 207YYY is the only change, a field that isn't
+  refused still holds every number that the tables gave it room for.
 - **Circular tables are refused.** In tables that are accepted, no sequence contains itself, however
   indirectly. The check for that never finds a circle where there's none.
-- **No input crashes the library or makes it loop forever.** `rain_Tables_parse`, `rain_decode`,
-  `rain_encode`, `rain_find_messages`, and adding to a record and listing it, end without a panic on any
-  tables, message, file, codes or readings, as long as memory lasts.
-- **Headings and damage never cost a whole message.** `rain_find_messages` lists it wherever it is in
-  the file, unless another whole message starts earlier and overlaps it. All that it lists as a message
-  is whole, and a file of nothing but whole messages gives just those.
+- **No tables, message or file crashes the library or makes it loop forever,** as long as memory lasts.
+  That covers `rain_Tables_parse`, `rain_decode`, `rain_find_messages`, and adding to a record and
+  listing it. It holds for `rain_encode` too, on any codes and readings, except that a value whose
+  `kind` is none of the three aborts.
+- **Headings and damage never cost a whole message.** `rain_find_messages` lists each one, wherever it
+  is in the file, unless another whole message starts earlier and overlaps it. It lists nothing else as
+  a message, and a file of nothing but whole messages gives just those.
 - **Every byte of a file is in just one listed message, heading or listed stretch of damage.** The list
-  is in order. Damage is never a heading by itself, is never split in two, and comes with the reason
-  that `rain_decode` gives for those bytes alone.
+  is in order. Each unbroken stretch of damage is listed once, with the reason that `rain_decode` gives
+  for those bytes alone. A stretch that meets the rule for a heading is never listed, even if it's
+  really a short report or a scrap of a message.
 - **The daily record follows the rules of dating and settling above.** It accepts just the messages
   that `rain_decode` does, gives the exact number of readings left out, and is unchanged by a message
   that it refuses. It lists one entry for each station and date that has a dated reading, and no
   others, in order.
 - **A record's entries depend only on which bulletins were added,** and not on their order or how often
-  each came. A station's entries depend only on the readings that were dated to that station.
-- **A day's rain is a reading that was sent for that station and date,** exactly, and no reading that
-  counts for that day differs from it.
-- `rain_Amount_units_at` gives the exact answer, and fails only if 64 bits can't hold one.
+  each came. A station's entries depend only on the readings that were dated to that station. But within
+  a bulletin, a date or correction number that was given for one station carries on to the next.
+- **A day's rain is a reading that was sent for that station and date,** exactly. Every other reading
+  with that day's highest correction number is equal to it, or missing.
+- `rain_Amount_units_at` gives the exact answer, and fails only if that isn't a whole number of 64 bits.
 - As text, only a missing value is `missing`, and only a trace is `trace`, in both directions.
 
 The proofs are of the Stet source, and assume the claims of Stet's own packages. None of these rules
@@ -204,6 +212,7 @@ rests on checking an answer at run time.
 - That wider damage is refused, as when a message is cut short and another ends where it would have.
   About one such accident in four billion has the right checksum by chance. The search then takes the
   two for one whole message.
+- Which reason is given when a message's marks or sizes are wrong, such as "cut short".
 - Turning the tables' rows into entries and looking those up, and that good tables are accepted. The
   proofs hold for whatever entries were read.
 - The check, before any data is read, that a list's codes are known and that each repeat has a whole

@@ -13,6 +13,12 @@ import ./field { Field, Kind, Scale, Width }
 import ./nesting { Sequence, innermost_first, is_circular }
 import ./problem { Fault, Problem }
 
+// A line ends with LF, CR LF or CR.
+const line_endings = ascii_set("\r\n")
+
+// An element's row has this many, and a sequence's has fewer.
+const max_cells = 7
+
 pub data Element { name: Text, unit: Text, field: Field }
 
 // The codes that follow a repeat: its count's if that's in the data, those it repeats, and the
@@ -34,10 +40,12 @@ export fn Tables.parse(contents: [u8]) -> Tables fails Problem {
   claim terminates
 
   var tables = Tables { elements: Map(), sequences: Map() }
-  for index, untrimmed in lines_of(contents.strip_prefix("\u{feff}") else contents) {
-    line = untrimmed.trim()
-    if line.is_empty() or line.starts_with("#") { continue }
-    tables.add_entry(line, index + 1) catch problem { fail Problem { ..problem, line: index + 1 } }
+  var rest = contents.strip_prefix("\u{feff}") else contents, number = 0
+  while not rest.is_empty() {
+    number += 1
+    end = rest.find_in(line_endings) else rest.size
+    tables.add_line(rest[..end], number) catch problem { fail Problem { ..problem, line: number } }
+    rest = rest[end..].strip_prefix("\r\n") else rest[min(end + 1, rest.size)..]
   }
 
   tables.check_sequences()
@@ -80,6 +88,9 @@ pub fn Tables.check(self, codes: [Code]) fails Problem {
 fn Tables.check_groups(self, codes: [Code]) fails Problem {
   // For each group that's open, how many codes come after it.
   var open = List<Size>()
+
+  // The last field that was found. Nested groups share it, and don't each search the same codes.
+  var field_at = 0
   for at, code in codes {
     while open.last() == codes.size - at { _ = open.pop() }
     some(:repeat(repeat)) = meaning(code) else continue
@@ -87,13 +98,19 @@ fn Tables.check_groups(self, codes: [Code]) fails Problem {
     if group.rest.size < (open.last() else 0) { fail Problem { fault: :group_cut_short, code } }
 
     // Each repetition then takes data, so a count can be judged by the data that's left.
-    if not @has_field(group.codes) { fail Problem { fault: :group_without_fields, code } }
+    end = codes.size - group.rest.size
+    start = end - group.codes.size
+    if not (start <= field_at < end) {
+      found = @find_field(group.codes) else fail Problem { fault: :group_without_fields, code }
+      field_at = start + found
+    }
+
     open.push(group.rest.size)
   }
 }
 
-fn Tables.has_field(self, codes: [Code]) -> Bool {
-  codes.any(code => @elements.has(code) or @sequences_with_fields.has(code))
+fn Tables.find_field(self, codes: [Code]) -> Int? {
+  codes.find_where(code => @elements.has(code) or @sequences_with_fields.has(code))
 }
 
 fn Tables.defines(self, code: Code) -> Bool { @elements.has(code) or @sequences.has(code) }
@@ -110,31 +127,39 @@ fn Tables.check_sequences(edit self) fails Problem {
   for code in order {
     sequence = @sequences[code]
     @check(sequence.codes) catch problem { fail Problem { ..problem, line: sequence.line } }
-    if @has_field(sequence.codes) { @sequences_with_fields.add(code) }
+    if @find_field(sequence.codes) is not none { @sequences_with_fields.add(code) }
   }
 }
 
-// A line ends with LF, CR LF or CR.
-fn lines_of(contents: [u8]) -> List<[u8]> {
-  var lines = List<[u8]>()
-  for part in contents.split('\n') {
-    for line in (part.strip_suffix("\r") else part).split('\r') { lines.push(line) }
-  }
+fn Tables.add_line(edit self, line: [u8], line_number: Size) fails Problem {
+  row = line.trim()
+  if row.is_empty() or row.starts_with("#") { return }
 
-  lines
-}
-
-fn Tables.add_entry(edit self, line: [u8], line_number: Size) fails Problem {
-  cells = split_cells(line) catch fault { fail Problem { fault } }
+  cells = split_cells(row) catch fault { fail Problem { fault } }
   [first, ..] = cells else fail Problem { fault: :bad_row }
   code = parse_code(first) else fail Problem { fault: :bad_code }
   @define(code, cells[1..], line_number) catch fault { fail Problem { fault, code } }
 }
 
-fn split_cells(line: [u8]) -> List<Text> fails Fault {
-  rows = csv.rows(line.utf8() else fail :not_utf8, ',') catch _ { fail :bad_row }
+// Each cell takes memory, so this stops at the first that's one too many. csv's own limit wouldn't
+// give the row's code, for the complaint.
+fn split_cells(row: [u8]) -> List<Text> fails Fault {
+  text = row.utf8() else fail :not_utf8
+  rows = csv.rows(first_cells(text, max_cells + 1), ',') catch _ { fail :bad_row }
   [cells] = rows else fail :bad_row
   cells.map(cell => Text(cell.trim()))
+}
+
+fn first_cells(row: Str, count: Int) -> Str {
+  var is_quoted = false, cells = 0
+  for at, byte in row.bytes {
+    if byte == '"' { is_quoted = not is_quoted }
+    if byte != ',' or is_quoted { continue }
+    cells += 1
+    if cells == count { return row[..at] }
+  }
+
+  row
 }
 
 fn Tables.define(edit self, code: Code, cells: [Text], line: Size) fails Fault {

@@ -41,6 +41,18 @@ test fault_in {
   "031001,count,Count,,0,1,8"           => :bad_element
 }
 
+test "a row with too many cells is refused by its code, and commas in quotes aren't counted" {
+  commas = ",".repeat(each(1..12))
+  row = "013011,rainfall,\"\"\"{commas}\",\"{commas}\",1,0,14"
+  expect Tables.parse("{row}\n").element(13_011)?.name == "\"{commas}"
+  expect Tables.parse("{row}{commas}\n") fails Problem {
+    fault: :bad_row,
+    code: 13_011,
+    line: 1,
+    ..,
+  }
+}
+
 test "an element is read as it's written" (scale: Scale, reference: i32, width: Width) {
   tables = Tables.parse("012101,measure,Temperature,K,{scale},{reference},{width}")
   field = Field { kind: :measure, scale, reference, width }

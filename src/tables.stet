@@ -36,6 +36,12 @@ pub type Tables {
 export fn Tables.parse(contents: [u8]) -> Tables fails Problem {
   // No sequence contains itself, however indirectly.
   claim if succeeds { not is_circular(result.sequences) }
+
+  // Tables that are cut inside a line are never accepted.
+  claim if succeeds and contents != "\u{feff}".bytes and contents.last() is some(last) {
+    last is '\n' | '\r'
+  }
+
   claim never panics
   claim terminates
 

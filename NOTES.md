@@ -20,6 +20,7 @@ None.
 12. Headings and damage never cost a whole message, wherever they are in the file.
 13. Every byte of a file is in just one whole message, heading or reported stretch of damage.
 14. A file of nothing but whole messages is read as just those messages, with no damage.
+15. Tables that are cut inside a line are never accepted.
 
 ## Other rules
 - A trace is refused in any field but rainfall, and negative rainfall is refused.
@@ -45,8 +46,9 @@ None.
 - Tables of 20 MB, whatever they hold, are read or refused in under 150 MB and about a second. None are
   refused for their size.
 - In tables and reports, a line ends with LF, CR LF or CR, even inside quotes or a comment.
-- Every line of a report needs its ending, even a comment, but the last line of the tables doesn't. An
-  empty report is fine.
+- Every line of the tables or a report needs its ending, even a comment or a line of blanks. Either may
+  be empty, with or without a byte order mark. A last line with no ending is refused for that, whatever
+  it holds, unless an earlier line is refused first.
 - One byte order mark is skipped at the very start of the tables or a report, and nowhere else.
 - A number in text has a decimal point, and never a comma.
 - rainjob's work limit is 1,000,000 steps for each message, unless WORK_LIMIT sets another. There's

@@ -143,7 +143,7 @@ adds no room for a repeat's count, and it takes no steps.
 - **The daily record is in memory,** and listing it takes about 180 bytes for each entry. For
   thirty years from 600 stations, `days` and `months` take 1.1 GB and 3 to 7 seconds.
 - A file or a report that's cut exactly between two bulletins looks whole, since nothing says how many
-  it should have.
+  it should have. So do tables that are cut exactly between two lines.
 - **A whole message is read even if it lay inside a damaged one.**
 - **A message that's cut within its first four bytes can pass for part of a heading,** and is then
   not reported.

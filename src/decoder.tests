@@ -51,8 +51,8 @@ test "each field and sequence takes one step" {
 }
 
 test "sequences that double 100 times without reading data stop at the work limit" {
-  var text = "302100,sequence,Empty,"
-  for n in 302_000..302_100 { text.add("\n{n},sequence,Twice,{n + 1} {n + 1}") }
+  var text = "302100,sequence,Empty,\n"
+  for n in 302_000..302_100 { text.add("{n},sequence,Twice,{n + 1} {n + 1}\n") }
   tables = Tables.parse(text)
   expect decode(tables, message([302_000], ""), 10_000) fails Problem {
     fault: :work_limit_reached,
@@ -172,7 +172,7 @@ test "a change that leaves no usable field is refused" {
 }
 
 test "more decimals than a field's reference has room for are refused" {
-  tables = Tables.parse("012101,measure,Far below zero,,0,-2000000000,10")
+  tables = Tables.parse("012101,measure,Far below zero,,0,-2000000000,10\n")
   bulletin = decode(tables, message([207_007, temperature], "0".repeat(34)), 1000)
   expect bulletin.observations[0].value == amount(-20_000_000_000_000_000, 7)
   expect decode(tables, message([207_008, temperature], "0".repeat(37)), 1000) fails Problem {

@@ -45,6 +45,9 @@ pub table Fault            | reason: Str {
 
   // Messages again. A new fault goes last, so that the others keep their numbers in C.
   bad_checksum             | "the message's checksum doesn't match its bytes"
+
+  // Tables again
+  no_line_ending           | "the line has no line ending"
 }
 
 // A fault, and as much as is known of where it is. It owns no memory, so C needn't free it.

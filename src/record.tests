@@ -16,6 +16,7 @@ fn loose_tables() -> Tables {
     004003,identifier,Day,,0,0,6
     008192,measure,Correction,,1,-100,8
     013011,rainfall,Rainfall,mm,1,0,12
+
     """)
 }
 

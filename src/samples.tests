@@ -24,6 +24,7 @@ pub const sample_text = """
   301003,sequence,Daily rain,101000 031001 013011
   301004,sequence,Nothing,
   301005,sequence,Fine rain,207001 013011 207000
+
   """
 
 pub fn sample_tables() -> Tables { Tables.parse(sample_text) }

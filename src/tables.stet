@@ -13,7 +13,7 @@ import ./field { Field, Kind, Scale, Width }
 import ./nesting { Sequence, innermost_first, is_circular }
 import ./problem { Fault, Problem }
 
-// A line ends with LF, CR LF or CR.
+// Every line needs its LF, CR LF or CR, since without one it may have been cut short.
 const line_endings = ascii_set("\r\n")
 
 // An element's row has this many, and a sequence's has fewer.
@@ -32,26 +32,34 @@ pub type Tables {
   sequences_with_fields: Set<Code> = Set(),
 }
 
-// Reads tables from the contents of a file. They keep no reference to it.
+// Whether no line has begun, or the last has its ending.
+spec fn is_between_lines(text: [u8]) -> Bool {
+  text.is_empty() or text == "\u{feff}".bytes or text[text.size - 1] is '\n' | '\r'
+}
+
+// Reads tables from the contents of a file. They keep no reference to it. Every line needs its
+// ending, even the last.
 export fn Tables.parse(contents: [u8]) -> Tables fails Problem {
   // No sequence contains itself, however indirectly.
   claim if succeeds { not is_circular(result.sequences) }
 
   // Tables that are cut inside a line are never accepted.
-  claim if succeeds and contents != "\u{feff}".bytes and contents.last() is some(last) {
-    last is '\n' | '\r'
-  }
-
+  claim if succeeds { is_between_lines(contents) }
   claim never panics
   claim terminates
 
   var tables = Tables { elements: Map(), sequences: Map() }
   var rest = contents.strip_prefix("\u{feff}") else contents, number = 0
   while not rest.is_empty() {
+    spec done = contents[..contents.size - rest.size]
+
+    invariant rest.size <= contents.size and rest == contents[contents.size - rest.size..]
+    invariant is_between_lines(done)
+
     number += 1
-    end = rest.find_in(line_endings) else rest.size
+    end = rest.find_in(line_endings) else fail Problem { fault: :no_line_ending, line: number }
     tables.add_line(rest[..end], number) catch problem { fail Problem { ..problem, line: number } }
-    rest = rest[end..].strip_prefix("\r\n") else rest[min(end + 1, rest.size)..]
+    rest = rest[end..].strip_prefix("\r\n") else rest[end + 1..]
   }
 
   tables.check_sequences()

@@ -12,8 +12,9 @@ test "a table can have comments, quotes, spaces and Windows line endings" {
   expect tables.element(13_011) is none
 }
 
-fn fault_in(contents: [u8]) -> Fault? {
-  _ = Tables.parse(contents) catch problem { return problem.fault }
+// Ends the last line first.
+fn fault_in(lines: [u8]) -> Fault? {
+  _ = Tables.parse(concat([lines, "\n"])) catch problem { return problem.fault }
   none
 }
 
@@ -54,7 +55,7 @@ test "a row with too many cells is refused by its code, and commas in quotes are
 }
 
 test "an element is read as it's written" (scale: Scale, reference: i32, width: Width) {
-  tables = Tables.parse("012101,measure,Temperature,K,{scale},{reference},{width}")
+  tables = Tables.parse("012101,measure,Temperature,K,{scale},{reference},{width}\n")
   field = Field { kind: :measure, scale, reference, width }
   expect tables.element(12_101) == Element { name: "Temperature", unit: "K", field }
 }
@@ -67,7 +68,25 @@ test "every row is read, on its own line, however each line ends" {
 
   tables = Tables.parse(text)
   expect tables.element(13_011) is not none and tables.sequence(301_001) == [13_011]
-  expect Tables.parse("{text}{rain_row}") fails Problem { fault: :defined_twice, line: 5, .. }
+  expect Tables.parse("{text}{rain_row}\n") fails Problem { fault: :defined_twice, line: 5, .. }
+}
+
+test "tables are refused by the line that they're cut in, and accepted if cut between two" {
+  ending = each("\n", "\r\n", "\r")
+  var whole = each("", "\u{feff}")
+  expect Tables.parse(whole) succeeds
+  for index, line in ["# Médias", rain_row, "", " \t", "301001,sequence,\"A\",013011 013011"] {
+    for size in 1..=line.size {
+      expect Tables.parse(concat([whole, line.bytes[..size]])) fails Problem {
+        fault: :no_line_ending,
+        line: some(number),
+        ..,
+      } and number == index + 1
+    }
+
+    for size in 1..=ending.size { expect Tables.parse(whole + line + ending[..size]) succeeds }
+    whole.add(line + ending)
+  }
 }
 
 test "a comment ends at a carriage return" {
@@ -79,7 +98,7 @@ test "a table in Latin-1 is refused" {
 }
 
 test "a problem says which line and code it's in" {
-  _ = Tables.parse("{rain_row}\n\n{rain_row}") catch problem {
+  _ = Tables.parse("{rain_row}\n\n{rain_row}\n") catch problem {
     expect problem.message() == "line 3: code 013011: the code is defined twice"
     return
   }
@@ -88,7 +107,7 @@ test "a problem says which line and code it's in" {
 }
 
 test "a sequence can use entries that come after it" {
-  tables = Tables.parse("301001,sequence,A,301002 301002\n301002,sequence,B,013011\n{rain_row}")
+  tables = Tables.parse("301001,sequence,A,301002 301002\n301002,sequence,B,013011\n{rain_row}\n")
   expect tables.sequence(301_001) == [301_002, 301_002]
 }
 
@@ -97,7 +116,7 @@ test "a sequence's row has to list known codes" {
   expect fault_in("301001,measure,A,,0,0,8") == :bad_row
   expect fault_in("301001,sequence,A,13011") == :bad_code
   expect fault_in("301001,sequence,A,\n301001,sequence,A,") == :defined_twice
-  expect Tables.parse("{rain_row}\n301001,sequence,A,013011 301002") fails Problem {
+  expect Tables.parse("{rain_row}\n301001,sequence,A,013011 301002\n") fails Problem {
     fault: :unknown_code,
     code: 301_002,
     line: 2,
@@ -106,20 +125,20 @@ test "a sequence's row has to list known codes" {
 }
 
 test "a circular table is refused by the name of a sequence in the circle" {
-  expect Tables.parse("301001,sequence,A,301001") fails Problem {
+  expect Tables.parse("301001,sequence,A,301001\n") fails Problem {
     fault: :circular,
     code: 301_001,
     ..,
   }
 
   expect Tables.parse(
-    "301001,sequence,A,301002\n301002,sequence,B,301003\n301003,sequence,C,301002"
+    "301001,sequence,A,301002\n301002,sequence,B,301003\n301003,sequence,C,301002\n"
   ) fails Problem { fault: :circular, code: 301_002, .. }
 }
 
 test "a circle is named by its lowest code, wherever the search enters it" {
   expect Tables.parse(
-    "301001,sequence,A,301003\n301003,sequence,C,301002\n301002,sequence,B,301003"
+    "301001,sequence,A,301003\n301003,sequence,C,301002\n301002,sequence,B,301003\n"
   ) fails Problem { fault: :circular, code: 301_002, .. }
 }
 

@@ -3,7 +3,7 @@
 #include "rain.h"
 
 int main(void) {
-  static const uint8_t csv[] = "013011,rainfall,Rainfall,mm,1,0,12";
+  static const uint8_t csv[] = "013011,rainfall,Rainfall,mm,1,0,12\n";
   rain_TablesOrProblem tables = rain_Tables_parse((rain_Bytes){csv, sizeof csv - 1});
   if (tables.kind != rain_TablesOrProblem_ok) return 1;
 

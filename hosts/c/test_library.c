@@ -135,10 +135,10 @@ static void test_deepest_tables(void) {
   enum { SEQUENCES = 64 * 256 };
   char *text = malloc(sizeof table_text + 40 * SEQUENCES);
   EXPECT(text);
-  char *end = text + sprintf(text, "013011,rainfall,Rainfall,mm,1,0,12");
+  char *end = text + sprintf(text, "013011,rainfall,Rainfall,mm,1,0,12\n");
   for (int n = 0; n < SEQUENCES; n++) {
     int inner = n + 1 < SEQUENCES ? 300000 + (n + 1) / 256 * 1000 + (n + 1) % 256 : RAINFALL;
-    end += sprintf(end, "\n3%02d%03d,sequence,,101001 %06d", n / 256, n % 256, inner);
+    end += sprintf(end, "3%02d%03d,sequence,,101001 %06d\n", n / 256, n % 256, inner);
   }
 
   rain_Tables deep = parse(text);
@@ -151,7 +151,8 @@ static void test_deepest_tables(void) {
   EXPECT(read.ok.observations.data[0].depth == SEQUENCES && is_same(read.ok.observations.data[0].value, reading.value));
 
   // Now the innermost contains the outermost.
-  end += sprintf(end, " 300000");
+  end--;
+  end += sprintf(end, " 300000\n");
   rain_TablesOrProblem circular = rain_Tables_parse((rain_Bytes){(const uint8_t *)text, (size_t)(end - text)});
   EXPECT(circular.kind == rain_TablesOrProblem_failed && circular.failed.fault == rain_Fault_circular);
 

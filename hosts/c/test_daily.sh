@@ -119,6 +119,41 @@ rows 7,2024-02,1,0,0,28,0,1.500,1.500 | prints months
 rows 7,2024-02-29,1.5,0 | prints days "$(left_out 66 '1 reading')" "$(left_out 99 '1 reading')"
 rows 7,2024-02,1,0,0,28,0,1.500,1.500 | prints months "$(left_out 66 '1 reading')" "$(left_out 99 '1 reading')"
 
+# A withdrawal stands if it can be dated.
+grep -v ^82331 f.days > first.days
+grep -v ^82331 f.months > first.months
+sent 83784 2026-2-19 missing 1 | cat first.rain - > all.rain
+sed 's/682.8,0/missing,1/' first.days | prints days
+
+# Takes a missing reading's station, date and correction number, and any complaint.
+changes_nothing() {
+  sent "$1" "$2" missing "$3" > withdrawal.rain
+  shift 3
+  cat first.rain withdrawal.rain > all.rain
+  prints days "$@" < first.days
+  prints months "$@" < first.months
+}
+
+# If it can't be, it's reported, to another program too.
+for slip in '83784 missing-2-19' 'missing 2026-2-19' '83784 2026-13-19' '83784 2026-2-0' '83784 2026-2-32' \
+    '83784 2026-2-missing' 'missing 2026-2-30'; do
+  changes_nothing $slip 1 "$(left_out 58 '1 reading')"
+  "$example" tables.csv first.rain withdrawal.rain > output 2> errors
+  diff first.days output
+  rows 'withdrawal.rain: 1 left out' | diff - errors
+done
+
+# Padding isn't, and nor is a missing reading that's no correction.
+for date in 2026-2-29 2026-2-30 2026-2-31 2026-4-31; do changes_nothing 83784 $date 1; done
+for correction in 0 missing ''; do changes_nothing 83784 missing-2-19 "$correction"; done
+
+{
+  echo 'bulletin 008192 001001 301011 102004 004003 013011'
+  rows '008192 1' '001001 83784' '004001 2026' '004002 2'
+  printf '004003 %s\n013011 %s\n' 19 68.2 30 missing 32 missing 31 5
+} | "$rainjob" write tables.csv /dev/stdin | cat first.rain - > all.rain
+sed 's/682.8,0/68.2,1/' first.days | prints days "$(left_out 58 '2 readings')"
+
 # Stations are in the order of their numbers, and a reading keeps all of its decimals.
 { under 207003 sent 7 2026-01-31 0.0254; sent 7 2026-02-01 4; sent 10 2026-01-31 0; } > all.rain
 rows 7,2026-01-31,0.0254,0 7,2026-02-01,4.0,0 10,2026-01-31,0.0,0 | prints days

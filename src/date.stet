@@ -12,7 +12,7 @@ pub data Date { year: Year, month: Month, day: u8 }
 
 Date is Ordered
 
-spec fn month_length(year: Int, month: Int) -> Int {
+pub spec fn month_length(year: Int, month: Int) -> Int {
   is_leap = year % 400 == 0 or (year % 4 == 0 and year % 100 != 0)
   match month {
     2 => if is_leap { 29 } else { 28 }

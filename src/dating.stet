@@ -3,7 +3,7 @@
 must only panic explicitly
 
 import ./code { Code }
-import ./date { Date }
+import ./date { Date, month_length }
 import ./decoder { Observation }
 import ./value { Value }
 
@@ -52,12 +52,50 @@ pub spec fn dated_in(fields: [Observation]) -> List<DatedReading> {
   }
 }
 
+// Whether the fields before a reading give it a correction number other than 0, usable or not.
+spec fn is_correction(before: [Observation]) -> Bool {
+  match last_value(before, 8192) {
+    :missing => false
+    :trace => true
+    :amount(number) => number.units != 0
+  }
+}
+
+// Whether all that's wrong with those fields is a day of 29, 30 or 31 that the month doesn't have.
+spec fn is_padding(before: [Observation]) -> Bool {
+  correction = last_value(before, 8192)
+  year = whole_number(last_value(before, 4001)) else return false
+  month = whole_number(last_value(before, 4002)) else return false
+  day = whole_number(last_value(before, 4003)) else return false
+  whole_number(last_value(before, 1001)) is not none
+    and (correction is :missing or whole_number(correction) is not none)
+    and 1 <= year <= 9999
+    and 1 <= month <= 12
+    and month_length(year, month) < day <= 31
+}
+
 pub spec fn left_out_of(fields: [Observation]) -> Int {
+  claim result >= 0
+
   last = fields.last() else return 0
   before = fields[..fields.size - 1]
-  is_lost =
-    last.code == 13_011 and last.value is not :missing and dated_by(before, last.value) is none
-  left_out_of(before) + Int(is_lost)
+  is_left_out = last.code == 13_011 and dated_by(before, last.value) is none
+  is_excused = last.value is :missing and (not is_correction(before) or is_padding(before))
+  left_out_of(before) + Int(is_left_out and not is_excused)
+}
+
+// If a bulletin has nothing to report, each of its corrections is among its dated readings, unless
+// it's missing and passes for padding.
+pub proof fn no_correction_is_lost_in_silence(fields: [Observation], at: Int) {
+  require left_out_of(fields) == 0
+  require 0 <= at < fields.size, fields[at].code == 13_011, is_correction(fields[..at])
+
+  claim (fields[at].value is :missing and is_padding(fields[..at]))
+    or (dated_by(fields[..at], fields[at].value) is some(reading) and dated_in(fields).has(reading))
+
+  if at < fields.size - 1 {
+    no_correction_is_lost_in_silence(fields[..fields.size - 1], at)
+  }
 }
 
 // What a bulletin has said so far. A number is none if the last one given was no use.

@@ -57,6 +57,14 @@ fn plain_dated(before: [Field], text: Str) -> Sent? {
   Sent { station, date: (year, month, day), correction, text }
 }
 
+// Whether a reading that can't be dated is reported. Padding would be dated if it were on the 1st.
+fn plain_is_counted(before: [Field], text: Str) -> Bool {
+  if text != "missing" { return true }
+  if last_text(before, 8192) is "0" | "missing" { return false }
+  if last_text(before, 4003) is not "29" | "30" | "31" { return true }
+  plain_dated(before + [Field { code: 4003, text: "1" }], text) is none
+}
+
 fn plain_entries(sent: [Sent]) -> List<Text> {
   var days = sent.map(each => (each.station, each.date)).sorted()
   days.dedup()
@@ -120,7 +128,7 @@ test "the record agrees with the model, whatever the bulletins' order and howeve
         if field.code != 13_011 { continue }
         match plain_dated(fields[..at], field.text) {
           some(reading) => sent.push(reading)
-          none => left_out += Int(field.text != "missing")
+          none => left_out += Int(plain_is_counted(fields[..at], field.text))
         }
       }
 
@@ -138,6 +146,29 @@ test "the record agrees with the model, whatever the bulletins' order and howeve
   }
 
   expect disputes > 50
+}
+
+test "a missing reading is counted as the model says, whatever is wrong with its heading" {
+  tables = loose_tables()
+  month = each("2", "4", "12", "13", "trace")
+  day = each("0", "28", "29", "30", "31", "32", "missing")
+  for station in ["7", "7.5", "missing"] {
+    for year in ["2024", "2100", "0", "10000", "missing"] {
+      for correction in ["0", "missing", "1", "-1", "0.5"] {
+        heading = [
+          (1001, station),
+          (4001, year),
+          (4002, month),
+          (4003, day),
+          (8192, correction),
+        ].map(((code, text)) => Field { code: u32(code), text })
+        message = message_of(tables, heading + [Field { code: 13_011, text: "missing" }])
+        is_lost = plain_dated(heading, "missing") is none and plain_is_counted(heading, "missing")
+        var record = DailyRecord()
+        expect record.add(tables, message, 1000) == Int(is_lost)
+      }
+    }
+  }
 }
 
 test "a message that's refused adds nothing, not even the readings before its fault" {

@@ -21,6 +21,8 @@ None.
 13. Every byte of a file is in just one whole message, heading or reported stretch of damage.
 14. A file of nothing but whole messages is read as just those messages, with no damage.
 15. Tables that are cut inside a line are never accepted.
+16. A reading with a correction number other than 0 is never left out in silence, unless it's missing
+    and passes for padding.
 
 ## Other rules
 - A trace is refused in any field but rainfall, and negative rainfall is refused.
@@ -77,7 +79,10 @@ None.
   a new station. With no correction number, or a missing one, it's 0.
 - A reading is left out unless those five are whole numbers of 64 bits, at whatever scale, and give a
   Gregorian date in the years 1 to 9999. So a trace in any of them leaves it out, but a negative station
-  or correction doesn't. A missing reading that's left out isn't counted.
+  or correction doesn't.
+- A reading that's left out is counted, unless it's missing and either its correction number is 0, missing
+  or not given, or it's padding. It's padding if all that's wrong is a day of 29, 30 or 31 that its month
+  doesn't have, so not if its correction number is a trace or a fraction.
 - Only the readings with a day's highest correction number count. If all are missing, so is the day.
   Otherwise those that aren't have to agree by exact value, and the one at the finest scale is kept. If
   any two differ, as a trace and zero do, the day is disputed.

@@ -82,7 +82,9 @@ that the bytes don't begin with RAIN.
 (004002), day (004003) and correction number (008192) before it in the same bulletin. With no
 correction number, or a missing one, that's 0. All five have to be whole numbers of 64 bits, at any
 scale, and give a Gregorian date in the years 1 to 9999. Otherwise the reading is left out, and it's
-counted as such unless it's missing.
+counted as such, unless it's missing and one of these is true:
+- Its correction number is 0, missing or not given.
+- It's **padding**: all that's wrong is that its day is a 29, 30 or 31 that its month doesn't have.
 
 **Settling.** Only the readings with a day's highest correction number count.
 - If all of those are missing, so is the day. That's how a false reading is withdrawn.
@@ -140,6 +142,8 @@ adds no room for a repeat's count, and it takes no steps.
 - **A message doesn't name its tables.** Both sides have to use the same ones. With others, a message
   can give wrong readings with no warning, and its checksum is still right.
 - **A day that's sent twice counts twice** in `rainjob stats`. It counts once in `days` and `months`.
+- **A withdrawal that's misdated to a 29, 30 or 31 that its month doesn't have passes for padding.** It
+  isn't reported, and the false reading stays.
 - **The daily record is in memory,** and listing it takes about 180 bytes for each entry. For
   thirty years from 600 stations, `days` and `months` take 1.1 GB and 3 to 7 seconds.
 - A file or a report that's cut exactly between two bulletins looks whole, since nothing says how many

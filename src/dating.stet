@@ -116,6 +116,14 @@ fn Heading.dated(self, value: Value) -> DatedReading? {
   }
 }
 
+// Whether a reading that this heading can't date has to be reported. A missing one matters only as
+// a withdrawal, and senders pad each month to 31 days with missing ones.
+fn Heading.would_lose(self, value: Value) -> Bool {
+  if value is not :missing { return true }
+  is_padded_day = @day is some(29..=31) and Heading { ..self, day: 1 }.dated(value) is not none
+  @correction != 0 and not is_padded_day
+}
+
 // Returns none unless the value is a whole number of 64 bits, at whatever scale.
 fn whole_number(value: Value) -> Int? {
   claim if result is some(number) { value is :amount(amount) and amount.equals(number, 0) }
@@ -131,8 +139,7 @@ fn correction_number(value: Value) -> Int? {
   if value is :missing { 0 } else { whole_number(value) }
 }
 
-// Returns the readings that can be dated, and how many of the others aren't missing. Senders pad
-// February to 31 days with missing ones.
+// Returns the readings that can be dated, and how many of the others have to be reported.
 pub fn date_readings(observations: [Observation]) -> (List<DatedReading>, Size) {
   claim result.0 == dated_in(observations)
   claim result.1 == left_out_of(observations)
@@ -156,7 +163,7 @@ pub fn date_readings(observations: [Observation]) -> (List<DatedReading>, Size) 
       dating.correction_code => heading.correction = correction_number(each.value)
       dating.rainfall_code => if heading.dated(each.value) is some(reading) {
         readings.push(reading)
-      } else if each.value is not :missing {
+      } else if heading.would_lose(each.value) {
         left_out += 1
       }
       else => {}

@@ -52,6 +52,15 @@ test "a whole number can be at any scale, and a station or a correction can be n
   expect whole_number(amount(202, -1)) == 2020
 }
 
+test "a missing reading under an unusable correction number is counted, even on a padded day" {
+  odd = each("trace", "1.5", "10000000000000000000")
+  expect dated("{good} 008192 {odd} 013011 missing 004003 30 013011 missing") == ([], 2)
+}
+
+test "a missing reading under a correction of 0 isn't counted, at whatever scale" {
+  expect dated("008192 {each("0", "0.00", "missing")} 013011 missing") == ([], 0)
+}
+
 test "February's padding isn't counted, but rain on those days is" {
   expect dated("{good} 004003 29 013011 missing 004003 30 013011 missing") == ([], 0)
   expect dated("{good} 004003 29 013011 0 004003 30 013011 missing") == ([], 1)

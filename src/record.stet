@@ -42,8 +42,10 @@ export fn DailyRecord.new() -> DailyRecord {
 }
 
 // Decodes one whole message as `decode` does, and adds its rainfall to the record. Returns how many
-// readings were left out for want of a station, a date or a correction number that can be used,
-// not counting missing ones. A message that's refused changes nothing.
+// readings were left out for want of a station, a date or a correction number that can be used. A
+// missing one isn't counted if its correction number is 0, missing or not given, or if all that's
+// wrong is a day of 29, 30 or 31 that its month doesn't have. A message that's refused changes
+// nothing.
 export fn DailyRecord.add(edit self, tables: Tables, message: [u8], work_limit: Int) -> Size
     fails Problem {
   claim if decode(tables, message, work_limit) returns bulletin {

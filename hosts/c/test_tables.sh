@@ -38,3 +38,9 @@ printf '# end' | cat tables.csv - | refused "line 17: $unended"
 printf ' ' | cat tables.csv - | refused "line 17: $unended"
 accepted < /dev/null
 printf $mark | accepted
+
+# These would be shown as Rain, and as meters.
+zero='the line has a zero byte'
+printf '013012,rainfall,Rain\000fall,mm,1,0,12\n' | refused "line 1: $zero"
+printf '013012,rainfall,R,m\000m,1,0,12\n' | refused "line 1: $zero"
+printf '#\000\n' | cat tables.csv - | refused "line 17: $zero"

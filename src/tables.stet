@@ -45,6 +45,9 @@ export fn Tables.parse(contents: [u8]) -> Tables fails Problem {
 
   // Tables that are cut inside a line are never accepted.
   claim if succeeds { is_between_lines(contents) }
+
+  // C would take a zero byte for the end of a name or a unit.
+  claim if succeeds { not contents.has(0) }
   claim never panics
   claim terminates
 

@@ -45,6 +45,7 @@ None.
   the whole message fail, and so does data after the last field, or padding that isn't zero.
 - Tables are plain text. A row that's padded with empty cells is refused, as is a blank next to a
   cell's quotes.
+- A line of the tables with a zero byte is refused for that, even if it's a comment.
 - Tables of 20 MB, whatever they hold, are read or refused in under 150 MB and about a second. None are
   refused for their size.
 - In tables and reports, a line ends with LF, CR LF or CR, even inside quotes or a comment.

@@ -57,7 +57,7 @@ export fn Tables.parse(contents: [u8]) -> Tables fails Problem {
     spec done = contents[..contents.size - rest.size]
 
     invariant rest.size <= contents.size and rest == contents[contents.size - rest.size..]
-    invariant is_between_lines(done)
+    invariant is_between_lines(done) and not done.has(0)
 
     number += 1
     end = rest.find_in(line_endings) else fail Problem { fault: :no_line_ending, line: number }
@@ -149,6 +149,7 @@ fn Tables.check_sequences(edit self) fails Problem {
 }
 
 fn Tables.add_line(edit self, line: [u8], line_number: Size) fails Problem {
+  if line.has(0) { fail Problem { fault: :zero_byte } }
   row = line.trim()
   if row.is_empty() or row.starts_with("#") { return }
 

@@ -93,6 +93,18 @@ test "a comment ends at a carriage return" {
   expect fault_in("# Sequences\r301001,sequence,A,301001\r") == :circular
 }
 
+test "a zero byte is refused by its line, whatever else is wrong there" {
+  line = each("", " # A comment", rain_row, "301001,sequence,\"A\",013011", "\"")
+  at = each(0..=line.size)
+  expect Tables.parse(concat(["# Rain\n", line[..at], [0], line[at..], "\n"])) fails Problem {
+    fault: :zero_byte,
+    line: 2,
+    ..,
+  }
+
+  expect fault_in([0xff, 0xfe, '0', 0]) == :zero_byte
+}
+
 test "a table in Latin-1 is refused" {
   expect fault_in(concat(["013011,rainfall,M", [0xe9], "dia,mm,1,0,14"])) == :not_utf8
 }

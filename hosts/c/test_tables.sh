@@ -44,3 +44,15 @@ zero='the line has a zero byte'
 printf '013012,rainfall,Rain\000fall,mm,1,0,12\n' | refused "line 1: $zero"
 printf '013012,rainfall,R,m\000m,1,0,12\n' | refused "line 1: $zero"
 printf '#\000\n' | cat tables.csv - | refused "line 17: $zero"
+
+# Only a mark at the very start is skipped. Joining two files can put one before a later row.
+row='013012,rainfall,R,mm,1,0,12\n'
+marked='the line begins with a stray byte order mark'
+printf "$mark$row" | cat tables.csv - | refused "line 17: $marked"
+printf " $mark$row" | cat tables.csv - | refused "line 17: $marked"
+printf "$mark$mark$row" | refused "line 1: $marked"
+printf "$mark$row" | accepted
+printf "013012,rainfall,R${mark}ain,mm,1,0,12\n" | accepted
+
+# A row can have blanks at its ends, even next to a quote.
+printf ' "013012",rainfall,R,mm,1,0,"12" \n' | accepted

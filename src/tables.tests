@@ -105,6 +105,23 @@ test "a zero byte is refused by its line, whatever else is wrong there" {
   expect fault_in([0xff, 0xfe, '0', 0]) == :zero_byte
 }
 
+test "a mark is skipped at the very start, is text in a label or a comment, and is otherwise refused" {
+  // Each x is in a name, a unit or a comment, and so is a mark next to one.
+  line = each("", " ", " #x", " 013011,rainfall,x,\"x\",1,0,14", "\"301001\",sequence,x,201129")
+  at = each(0..=line.size)
+  marked = "{line[..at]}\u{feff}{line[at..]}\n"
+  before = each("", "\u{feff}", "\n", "001001,identifier,,,0,0,17\r")
+  is_text = line[..at].ends_with("x") or line[at..].starts_with("x")
+  if is_text or (before == "" and at == 0) {
+    if Tables.parse(before + marked).element(13_011) is some(element) {
+      expect (element.name + element.unit).contains("\u{feff}") == is_text
+    }
+  } else {
+    number = if before is "" | "\u{feff}" { 1 } else { 2 }
+    expect Tables.parse(before + marked) fails problem and problem.line == number
+  }
+}
+
 test "a table in Latin-1 is refused" {
   expect fault_in(concat(["013011,rainfall,M", [0xe9], "dia,mm,1,0,14"])) == :not_utf8
 }

@@ -43,8 +43,8 @@ None.
   message. Changes of different kinds add up.
 - One bad entry makes the whole tables fail, even if no message uses it. One bad code or field makes
   the whole message fail, and so does data after the last field, or padding that isn't zero.
-- Tables are plain text. A row that's padded with empty cells is refused, as is a blank next to a
-  cell's quotes.
+- Tables are plain text. A row that's padded with empty cells is refused, as is a blank between a
+  cell's quotes and a comma. Blanks at either end of a row are accepted, even next to a quote.
 - A line of the tables with a zero byte is refused for that, even if it's a comment.
 - Tables of 20 MB, whatever they hold, are read or refused in under 150 MB and about a second. None are
   refused for their size.
@@ -52,7 +52,8 @@ None.
 - Every line of the tables or a report needs its ending, even a comment or a line of blanks. Either may
   be empty, with or without a byte order mark. A last line with no ending is refused for that, whatever
   it holds, unless an earlier line is refused first.
-- One byte order mark is skipped at the very start of the tables or a report, and nowhere else.
+- One byte order mark is skipped at the very start of the tables or a report, and nowhere else. In the
+  tables, any other is ordinary text inside a name, a unit or a comment, and is refused anywhere else.
 - A number in text has a decimal point, and never a comma.
 - rainjob's work limit is 1,000,000 steps for each message, unless WORK_LIMIT sets another. There's
   none for a whole file.

@@ -49,6 +49,7 @@ pub table Fault            | reason: Str {
   // Tables again
   no_line_ending           | "the line has no line ending"
   zero_byte                | "the line has a zero byte"
+  stray_mark               | "the line begins with a stray byte order mark"
 }
 
 // A fault, and as much as is known of where it is. It owns no memory, so C needn't free it.

@@ -13,6 +13,8 @@ import ./field { Field, Kind, Scale, Width }
 import ./nesting { Sequence, innermost_first, is_circular }
 import ./problem { Fault, Problem }
 
+const byte_order_mark = "\u{feff}"
+
 // Every line needs its LF, CR LF or CR, since without one it may have been cut short.
 const line_endings = ascii_set("\r\n")
 
@@ -52,7 +54,7 @@ export fn Tables.parse(contents: [u8]) -> Tables fails Problem {
   claim terminates
 
   var tables = Tables { elements: Map(), sequences: Map() }
-  var rest = contents.strip_prefix("\u{feff}") else contents, number = 0
+  var rest = contents.strip_prefix(byte_order_mark) else contents, number = 0
   while not rest.is_empty() {
     spec done = contents[..contents.size - rest.size]
 
@@ -152,6 +154,9 @@ fn Tables.add_line(edit self, line: [u8], line_number: Size) fails Problem {
   if line.has(0) { fail Problem { fault: :zero_byte } }
   row = line.trim()
   if row.is_empty() or row.starts_with("#") { return }
+
+  // csv would skip this mark, taking the row for the start of a file.
+  if row.starts_with(byte_order_mark) { fail Problem { fault: :stray_mark } }
 
   cells = split_cells(row) catch fault { fail Problem { fault } }
   [first, ..] = cells else fail Problem { fault: :bad_row }

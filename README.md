@@ -99,9 +99,12 @@ can't be kept exactly in thousandths, costs that station its row for that month.
 rows on standard error. They print all the other rows, and then exit with 1.
 
 ## The format
-**Tables** are CSV in UTF-8, as in [demo/tables.csv](demo/tables.csv). An element has a kind, a
-scale from -18 to 18, a 32-bit reference, and a width of 1 to 56 bits. A field whose bits are all
-ones is missing. Otherwise they're a number n:
+**Tables** are CSV in UTF-8, as in [demo/tables.csv](demo/tables.csv). Every line needs its ending, even
+the last, and even in a C string. A zero byte is refused anywhere, and so is a byte order mark before a
+row's code, except for one at the very start of the tables.
+
+An element has a kind, a scale from -18 to 18, a 32-bit reference, and a width of 1 to 56 bits. A field
+whose bits are all ones is missing. Otherwise they're a number n:
 
 | Kind | n stands for | Restrictions |
 |-|-|-|
@@ -160,7 +163,8 @@ totals and printing rows, is only tested.
 
 The claims on `decode` and `encode` are in [rain.stet](rain.stet). They use the format's rules, which
 [src/format.stet](src/format.stet) states for proofs. Those on the daily record are in
-[src/record.stet](src/record.stet), and those on the search are in [src/search.stet](src/search.stet).
+[src/record.stet](src/record.stet) and [src/dating.stet](src/dating.stet), those on the search are in
+[src/search.stet](src/search.stet), and those on tables are in [src/tables.stet](src/tables.stet).
 
 - **What's written comes back.** If `rain_encode` gives a message, `rain_decode` accepts it with the
   same tables and work limit, and gives every reading back in order: missing as missing, a trace as a
@@ -184,6 +188,7 @@ The claims on `decode` and `encode` are in [rain.stet](rain.stet). They use the 
   refused still holds every number that the tables gave it room for.
 - **Circular tables are refused.** In tables that are accepted, no sequence contains itself, however
   indirectly. The check for that never finds a circle where there's none.
+- **Tables that are cut inside a line are never accepted,** and nor are tables with a zero byte.
 - **No tables, message or file crashes the library or makes it loop forever,** as long as memory lasts.
   That covers `rain_Tables_parse`, `rain_decode`, `rain_find_messages`, and adding to a record and
   listing it. It holds for `rain_encode` too, on any codes and readings, except that a value whose
@@ -199,6 +204,9 @@ The claims on `decode` and `encode` are in [rain.stet](rain.stet). They use the 
   that `rain_decode` does, gives the exact number of readings left out, and is unchanged by a message
   that it refuses. It lists one entry for each station and date that has a dated reading, and no
   others, in order.
+- **A correction is never left out in silence.** If `rain_DailyRecord_add` counts no readings left out,
+  each one whose correction number isn't 0 or missing was added, unless it's missing and passes for
+  padding.
 - **A record's entries depend only on which bulletins were added,** and not on their order or how often
   each came. A station's entries depend only on the readings that were dated to that station. But within
   a bulletin, a date or correction number that was given for one station carries on to the next.
@@ -218,7 +226,10 @@ rests on checking an answer at run time.
   two for one whole message.
 - Which reason is given when a message's marks or sizes are wrong, such as "cut short".
 - Turning the tables' rows into entries and looking those up, and that good tables are accepted. The
-  proofs hold for whatever entries were read.
+  proofs hold for whatever entries were read. That a stray byte order mark is refused is only tested too,
+  as is the reason that's given for a cut line or a zero byte.
+- That tables of 20 MB are read or refused in under 150 MB and a second. They're tried with long runs of
+  ten kinds in nine places, and with the deepest repeats. The worst take about 65 MB and 0.3 seconds.
 - The check, before any data is read, that a list's codes are known and that each repeat has a whole
   group with a field. The format's rules call that check as it is, so a slip in it could refuse a good
   list or let a bad one past. It's compared with a plain version on every list of up to five codes,

@@ -69,6 +69,8 @@ fn DailyRecord.add_reading(edit self, reading: DatedReading) {
   claim @sent == old @sent + [reading]
 
   DatedReading { day, correction, value } = reading
+
+  // The other days stay settled as they were.
   prove every other, each in @days {
     if other != day { each.settles(other, @sent + [reading]) }
   }

@@ -55,6 +55,8 @@ proof fn difference_shifts(a: u32, b: u32, bytes: [u8], n: Int) {
       Crc.register_after(b, polynomial, bytes, n - 1),
     )
     byte = u32(bytes[n - 1])
+
+    // Shifting is linear, so the byte that both registers take cancels out of their difference.
     crc.shift_bits_xor(from_a ^ byte, from_b ^ byte, polynomial, 8)
     crc.shift_bits_add(a ^ b, polynomial, 8 * (n - 1), 8)
   }

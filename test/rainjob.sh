@@ -1,23 +1,24 @@
 #!/bin/sh
-# Tests the batch job at the given path. It starts in the package's folder.
+# Tests the batch job's `write`, `show` and `stats`.
 set -eu
 
-. hosts/c/test_setup.sh
+. test/support/setup.sh
+compile_sanitized hosts/c/rainjob.c
 
 # Expects the job to exit with 1 and the given complaint. What it printed is left in `output`.
 refused() {
   complaint=$1
   shift
   status=0
-  "$rainjob" "$@" > output 2> errors || status=$?
+  rainjob "$@" > output 2> errors || status=$?
   echo "rainjob: $complaint" | diff - errors
   test "$status" = 1
 }
 
 # What's shown can be written again, and gives the same bytes.
-"$rainjob" write tables.csv february.txt > february.rain
-"$rainjob" show tables.csv february.rain > shown.txt
-"$rainjob" write tables.csv shown.txt | cmp - february.rain
+rainjob write tables.csv february.txt > february.rain
+rainjob show tables.csv february.rain > shown.txt
+rainjob write tables.csv shown.txt | cmp - february.rain
 grep -E '^(bulletin| *013011)' shown.txt > rain.txt
 diff - rain.txt <<'END'
 bulletin 210013 013011 301011 101000 031001 307001
@@ -32,14 +33,14 @@ END
 
 # This report begins with a comment, which ends at the first carriage return.
 tr '\n' '\r' < february.txt > mac.txt
-"$rainjob" write tables.csv mac.txt | cmp - february.rain
+rainjob write tables.csv mac.txt | cmp - february.rain
 
 # However its lines end, a report gives the same bytes, and a mistake is on the same line.
 for odd in '\n' '\r\n' '\r'; do
   for even in '\n' '\r\n' '\r'; do
     sed 's/$/ # A comment/' february.txt |
       awk -v odd="$odd" -v even="$even" '{ printf "%s%s", $0, NR % 2 ? odd : even }' > endings.txt
-    "$rainjob" write tables.csv endings.txt | cmp - february.rain
+    rainjob write tables.csv endings.txt | cmp - february.rain
 
     printf "${odd}${odd}# A comment${even}oops${odd}" > endings.txt
     refused "endings.txt: line 4 isn't a bulletin's codes or one of its readings" write tables.csv endings.txt
@@ -77,15 +78,15 @@ refused 'cut.rain: skipped 12 bytes at byte 58: the message is cut short' show t
 heading=station,wet,dry,trace,missing,total,most
 row_a=83781,1,0,0,0,12.500,12.500
 printf 'bulletin 001001 013011\n001001 83781\n013011 12.5\n' > a.txt
-"$rainjob" write tables.csv a.txt > a.rain
+rainjob write tables.csv a.txt > a.rain
 test "$(od -An -tx1 a.rain | tr -d ' \n')" = 5241494e0000001a000201010d0ba3a283f01381267037373737
-"$rainjob" stats tables.csv a.rain > stats.csv
+rainjob stats tables.csv a.rain > stats.csv
 printf '%s\n' $heading $row_a | diff - stats.csv
 
 # Some editors begin a file with a byte order mark.
 mark='\357\273\277'
 printf $mark | cat - a.txt > marked.txt
-"$rainjob" write tables.csv marked.txt | cmp - a.rain
+rainjob write tables.csv marked.txt | cmp - a.rain
 { head -n 1 a.txt; printf $mark; tail -n +2 a.txt; } > marked.txt
 refused "marked.txt: line 2 isn't a bulletin's codes or one of its readings" write tables.csv marked.txt
 test ! -s output
@@ -95,8 +96,8 @@ printf 'bulletin 001001 013011\n001001 83784\n013011 68' | cat a.txt - > cut.txt
 refused 'cut.txt: line 6 has no line ending' write tables.csv cut.txt
 cmp a.rain output
 printf '\r' >> cut.txt
-"$rainjob" write tables.csv cut.txt > both.rain
-"$rainjob" stats tables.csv both.rain > stats.csv
+rainjob write tables.csv cut.txt > both.rain
+rainjob stats tables.csv both.rain > stats.csv
 printf '%s\n' $heading $row_a 83784,1,0,0,0,68.000,68.000 | diff - stats.csv
 
 # One bit is flipped, which would make 12.5 mm 217.3. The message after it is still read.
@@ -105,13 +106,13 @@ mismatch="skipped 26 bytes at byte 0: the message's checksum doesn't match its b
 refused "flipped.rain: $mismatch" stats tables.csv flipped.rain
 printf '%s\n' $heading $row_a | diff - output
 refused "flipped.rain: $mismatch" show tables.csv flipped.rain
-"$rainjob" show tables.csv a.rain | diff - output
+rainjob show tables.csv a.rain | diff - output
 
 # A dry month is cut short, and the next message ends just where it would have.
 { echo 'bulletin 101028 013011'; yes '013011 0' | head -n 28; } > month.txt
 printf 'bulletin 013011\n013011 0\n' > day.txt
-"$rainjob" write tables.csv month.txt > month.rain
-"$rainjob" write tables.csv day.txt > day.rain
+rainjob write tables.csv month.txt > month.rain
+rainjob write tables.csv day.txt > day.rain
 test "$(wc -c < month.rain)" -eq 64
 test "$(wc -c < day.rain)" -eq 22
 head -c 42 month.rain | cat - day.rain > spliced.rain
@@ -136,7 +137,7 @@ done
 # Wherever a report is cut, only messages of the whole report are written. If the cut is inside a
 # line, that line is named, and the bulletin in progress isn't written.
 printf '# Rain\nbulletin 013011\r013011 682.8\r\n\nbulletin 013011\n 013011 12.5 # mm\n \n# End\n' > whole.txt
-"$rainjob" write tables.csv whole.txt > whole.rain
+rainjob write tables.csv whole.txt > whole.rain
 for size in $(seq 0 "$(wc -c < whole.txt)"); do
   head -c "$size" whole.txt > cut.txt
   survives write tables.csv cut.txt
@@ -153,7 +154,7 @@ for size in $(seq 0 "$(wc -c < whole.txt)"); do
 done
 
 : > empty.txt
-"$rainjob" write tables.csv empty.txt > empty.rain
+rainjob write tables.csv empty.txt > empty.rain
 test ! -s empty.rain
 
 # A mark at the start changes nothing, whatever follows it, and even in a pipe.
@@ -200,8 +201,8 @@ bulletin 013011 102003 001001 013011
 001001 2
 013011 0
 END
-"$rainjob" write tables.csv season.txt > season.rain
-"$rainjob" stats tables.csv season.rain > stats.csv
+rainjob write tables.csv season.txt > season.rain
+rainjob stats tables.csv season.rain > stats.csv
 diff - stats.csv <<'END'
 station,wet,dry,trace,missing,total,most
 1,0,0,0,1,missing,missing
@@ -218,26 +219,26 @@ inexact="its total can't be kept exactly in thousandths"
   echo 'bulletin 207003 102003 001001 013011'
   printf '001001 %s\n013011 %s\n' 82331 4 82331 0.0254 83781 12.5
 } > inch.txt
-"$rainjob" write tables.csv inch.txt > inch.rain
+rainjob write tables.csv inch.txt > inch.rain
 refused "stats: no row for station 82331: $inexact" stats tables.csv inch.rain
 printf '%s\n' $heading $row_a | diff - output
 
 printf 'bulletin 207003 013011\n013011 0.0001\n' > finest.txt
-"$rainjob" write tables.csv finest.txt > finest.rain
+rainjob write tables.csv finest.txt > finest.rain
 refused "stats: no row for station missing: $inexact" stats tables.csv finest.rain
 echo $heading | diff - output
 
 # Tables can make 013011 a measure, as they might to copy BUFR's, where -0.1 stands for a trace.
 sed 's/^013011,.*/013011,measure,Rain,mm,1,-1,14/' tables.csv > measures.csv
 printf 'bulletin 013011 013011\n013011 0.1\n013011 -0.1\n' > negative.txt
-"$rainjob" write measures.csv negative.txt > negative.rain
+rainjob write measures.csv negative.txt > negative.rain
 refused 'stats: no row for station missing: its rainfall is negative' stats measures.csv negative.rain
 
 # If they make the station a measure, a change of precision gives 8378 the units of 83780.
 sed 's/^001001,identifier/001001,measure/' tables.csv > measures.csv
 printf 'bulletin %s 001001 013011\n001001 %s\n013011 1\n' 207000 83780 207001 8378 > two.txt
-"$rainjob" write measures.csv two.txt > two.rain
-"$rainjob" stats measures.csv two.rain > stats.csv
+rainjob write measures.csv two.txt > two.rain
+rainjob stats measures.csv two.rain > stats.csv
 diff - stats.csv <<'END'
 station,wet,dry,trace,missing,total,most
 8378,1,0,0,0,1.000,1.000
@@ -256,8 +257,8 @@ for station in identifier,,,0,0 count,,,0,0 measure,,,0,-5 measure,,,2,0 rainfal
     for change in 201130 202127 202129 207001; do
       printf 'bulletin %s 102002 001001 013011\n001001 10\n013011 10\n001001 100\n013011 0\n' \
         201000 "$change" > kinds.txt
-      "$rainjob" write kinds.csv kinds.txt > kinds.rain
-      "$rainjob" stats kinds.csv kinds.rain > stats.csv
+      rainjob write kinds.csv kinds.txt > kinds.rain
+      rainjob stats kinds.csv kinds.rain > stats.csv
       diff expected.csv stats.csv
     done
   done
@@ -265,7 +266,7 @@ done
 
 printf '001001,measure,Station,,1,0,17\n' > kinds.csv
 printf 'bulletin 001001\n001001 1.5\n' > kinds.txt
-"$rainjob" write kinds.csv kinds.txt > kinds.rain
+rainjob write kinds.csv kinds.txt > kinds.rain
 refused "stats: no row for station 1.5: its number isn't a whole number of 64 bits" stats kinds.csv kinds.rain
 
 # Whatever is odd about a station, and wherever that comes, it's named once and the other rows are
@@ -273,8 +274,8 @@ refused "stats: no row for station 1.5: its number isn't a whole number of 64 bi
 printf '001001,measure,Station,,1,-100,17\n013011,measure,Rain,mm,4,-10,17\n' > loose.csv
 printf 'bulletin 013011\n013011 3\n' > others.txt
 printf 'bulletin 001001 013011 013011\n001001 %s\n013011 1\n013011 2\n' 1 15 2 1 >> others.txt
-"$rainjob" write loose.csv others.txt > others.rain
-"$rainjob" stats loose.csv others.rain > others.csv
+rainjob write loose.csv others.txt > others.rain
+rainjob stats loose.csv others.rain > others.csv
 
 # Takes the station, the reason, and the odd bulletin's codes and readings. That's tried before,
 # between and after the others, once and twice, and with a good reading of station 7 at both ends.
@@ -284,7 +285,7 @@ costs_one_row() {
     for middle in odd.txt 'odd.txt odd.txt'; do
       { head -n $line others.txt; cat $middle; tail -n +$((line + 1)) others.txt; } > mixed.txt
       if test "$1" = 7; then cat seven.txt mixed.txt seven.txt; else cat mixed.txt; fi > all.txt
-      "$rainjob" write loose.csv all.txt > all.rain
+      rainjob write loose.csv all.txt > all.rain
       refused "stats: no row for station $1: $2" stats loose.csv all.rain
       diff others.csv output
     done
@@ -310,7 +311,7 @@ costs_one_row 15000000000000000000 "$not_whole" \
   echo 'bulletin 102005 001001 013011'
   printf '001001 %s\n013011 %s\n' 1 1 2.5 9 3 -0.001 4 0.0001 5 2
 } > several.txt
-"$rainjob" write loose.csv several.txt > several.rain
+rainjob write loose.csv several.txt > several.rain
 refused "stats: no row for station 3: its rainfall is negative
 rainjob: stats: no row for station 4: $inexact
 rainjob: stats: no row for station 2.5: $not_whole" stats loose.csv several.rain
@@ -321,8 +322,8 @@ awk 'BEGIN {
   print "bulletin 102000 031001 001001 013011\n031001 200000"
   for (n = 1; n <= 200000; n++) print "001001 " n "\n013011 " n % 1000 ".5"
 }' > network.txt
-"$rainjob" write tables.csv network.txt > network.rain
-"$rainjob" stats tables.csv network.rain > stats.csv
+rainjob write tables.csv network.txt > network.rain
+rainjob stats tables.csv network.rain > stats.csv
 test "$(sed -n 200000p stats.csv)" = 199999,1,0,0,0,999.500,999.500
 
 # Prints tables with repeats that many deep around 013011, whose name and unit have that many
@@ -342,8 +343,8 @@ nested_tables() {
 # A message of 30 KB isn't shown as gigabytes.
 nested_tables 0 500000 2 > long.csv
 { printf 'bulletin 101000 031001 013011\n031001 20000\n'; yes '013011 0' | head -n 20000; } > dry.txt
-"$rainjob" write long.csv dry.txt > dry.rain
-test "$("$rainjob" show long.csv dry.rain | head -c 20000000 | wc -c)" -lt 20000000
+rainjob write long.csv dry.txt > dry.rain
+test "$(rainjob show long.csv dry.rain | head -c 20000000 | wc -c)" -lt 20000000
 
 # Whatever the tables say, an observation is shown in a short line of UTF-8 that `write` can read.
 printf 'bulletin 300000\n013011 682.8\n' > one.txt
@@ -352,11 +353,11 @@ for depth in 0 20 21 16000; do
     for unit in 0 101 5000; do
       for prefix in '' x; do
         nested_tables "$depth" "$name" "$unit" | sed "s/,ç/,${prefix}ç/g" > odd.csv
-        "$rainjob" write odd.csv one.txt > one.rain
-        "$rainjob" show odd.csv one.rain > shown.txt
+        rainjob write odd.csv one.txt > one.rain
+        rainjob show odd.csv one.rain > shown.txt
         test "$(tail -n +2 shown.txt | wc -c)" -le 512
         iconv -f UTF-8 -t UTF-8 shown.txt > /dev/null
-        "$rainjob" write odd.csv shown.txt | cmp - one.rain
+        rainjob write odd.csv shown.txt | cmp - one.rain
       done
     done
   done

@@ -1,10 +1,9 @@
 #!/bin/sh
-# Tests the memory and time that tables of 20 MB take. It takes the paths of the batch job and of
-# within_limits, and starts in the package's folder.
+# Tests the memory and time that tables of 20 MB take.
 set -eu
 
-. hosts/c/test_setup.sh
-within_limits=$2
+. test/support/setup.sh
+compile_optimized hosts/c/rainjob.c test/support/within_limits.c
 
 # Prints some text that many times. An N in it stands for LF, and an R for CR.
 repeated() { yes "$1" | head -n "$2" | tr -d '\n' | tr NR '\n\r'; }
@@ -12,7 +11,7 @@ repeated() { yes "$1" | head -n "$2" | tr -d '\n' | tr NR '\n\r'; }
 # Tries the tables on its input, and expects that exit and complaint, and nothing else.
 gives() {
   status=0
-  "$within_limits" "$rainjob" show /dev/stdin /dev/null > output 2> errors || status=$?
+  within_limits rainjob show /dev/stdin /dev/null > output 2> errors || status=$?
   test "$status $(cat errors)" = "$1 ${2:+rainjob: /dev/stdin: $2}" || { cat errors; exit 1; }
   test ! -s output
 }
@@ -38,9 +37,9 @@ with_run() {
 # A run of lines changes the number of a later one, so that's left out.
 for text in , ',""' '"' ' ' 0 'x ' '013011 ' N R '#RN'; do
   for place in $(seq 9); do
-    with_run "$place" "$text" 100 | { "$rainjob" show /dev/stdin /dev/null 2>&1 || echo $?; } > short
+    with_run "$place" "$text" 100 | { rainjob show /dev/stdin /dev/null 2>&1 || echo $?; } > short
     with_run "$place" "$text" $((10000000 / ${#text} * 2)) |
-      { "$within_limits" "$rainjob" show /dev/stdin /dev/null 2>&1 || echo $?; } > long
+      { within_limits rainjob show /dev/stdin /dev/null 2>&1 || echo $?; } > long
     sed -i 's/line [0-9]*//' short long
     diff short long || { echo "That's for a run of '$text' in place $place."; exit 1; }
   done

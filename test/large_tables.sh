@@ -4,24 +4,17 @@ set -eu
 
 . test/support/setup.sh
 compile_optimized hosts/c/rainjob.c test/support/within_limits.c
+limited_by=within_limits
 
 # Prints some text that many times. An N in it stands for LF, and an R for CR.
 repeated() { yes "$1" | head -n "$2" | tr -d '\n' | tr NR '\n\r'; }
 
-# Tries the tables on its input, and expects that exit and complaint, and nothing else.
-gives() {
-  status=0
-  within_limits rainjob show /dev/stdin /dev/null > output 2> errors || status=$?
-  test "$status $(cat errors)" = "$1 ${2:+rainjob: /dev/stdin: $2}" || { cat errors; exit 1; }
-  test ! -s output
-}
-
 bad_row="line 1: code 013011: the row doesn't have the cells of a table entry"
-{ printf 013011; repeated , 20000000; echo; } | gives 1 "$bad_row"
-{ printf 013011; repeated ,x 10000000; echo; } | gives 1 "$bad_row"
-{ cat tables.csv; repeated N 20000000; } | gives 0
-{ cat tables.csv; repeated R 20000000; } | gives 0
-{ printf '013012,rainfall,"'; repeated , 20000000; echo '",mm,1,0,12'; } | gives 0
+{ printf 013011; repeated , 20000000; echo; } | check_tables "$bad_row"
+{ printf 013011; repeated ,x 10000000; echo; } | check_tables "$bad_row"
+{ cat tables.csv; repeated N 20000000; } | check_tables
+{ cat tables.csv; repeated R 20000000; } | check_tables
+{ printf '013012,rainfall,"'; repeated , 20000000; echo '",mm,1,0,12'; } | check_tables
 
 # Each @ is a place for a run: between rows, in a comment, or in a cell, with or without quotes.
 places='@# @N@013011@,rainfall,@,"@",1,0,@12@N300000,sequence,,013011 @N'
@@ -37,10 +30,10 @@ with_run() {
 # A run of lines changes the number of a later one, so that's left out.
 for text in , ',""' '"' ' ' 0 'x ' '013011 ' N R '#RN'; do
   for place in $(seq 9); do
-    with_run "$place" "$text" 100 | { rainjob show /dev/stdin /dev/null 2>&1 || echo $?; } > short
-    with_run "$place" "$text" $((10000000 / ${#text} * 2)) |
-      { within_limits rainjob show /dev/stdin /dev/null 2>&1 || echo $?; } > long
-    sed -i 's/line [0-9]*//' short long
+    with_run "$place" "$text" 100 | run show /dev/stdin /dev/null
+    sed 's/line [0-9]*//' output errors > short
+    with_run "$place" "$text" $((10000000 / ${#text} * 2)) | run show /dev/stdin /dev/null
+    sed 's/line [0-9]*//' output errors > long
     diff short long || { echo "That's for a run of '$text' in place $place."; exit 1; }
   done
 done
@@ -55,4 +48,4 @@ awk 'BEGIN {
     printf " 013011"
   }
   print ""
-}' | gives 0
+}' | check_tables

@@ -5,16 +5,6 @@ set -eu
 . test/support/setup.sh
 compile_sanitized hosts/c/rainjob.c
 
-# Expects the job to exit with 1 and the given complaint. What it printed is left in `output`.
-refused() {
-  complaint=$1
-  shift
-  status=0
-  rainjob "$@" > output 2> errors || status=$?
-  echo "rainjob: $complaint" | diff - errors
-  test "$status" = 1
-}
-
 # What's shown can be written again, and gives the same bytes.
 rainjob write tables.csv february.txt > february.rain
 rainjob show tables.csv february.rain > shown.txt
@@ -43,69 +33,64 @@ for odd in '\n' '\r\n' '\r'; do
     rainjob write tables.csv endings.txt | cmp - february.rain
 
     printf "${odd}${odd}# A comment${even}oops${odd}" > endings.txt
-    refused "endings.txt: line 4 isn't a bulletin's codes or one of its readings" write tables.csv endings.txt
+    check write tables.csv endings.txt "endings.txt: line 4 isn't a bulletin's codes or one of its readings"
   done
 done
 
 printf 'bulletin 013011\n013011 0.04\n' > fine.txt
-refused 'fine.txt: bulletin at line 1: readings[0]: code 013011: the reading has more decimals than its field' \
-  write tables.csv fine.txt
+check write tables.csv fine.txt \
+  'fine.txt: bulletin at line 1: readings[0]: code 013011: the reading has more decimals than its field'
 test ! -s output
 
 printf 'bulletin 013011\n013011 1,5\n' > comma.txt
-refused "comma.txt: line 2 isn't a bulletin's codes or one of its readings" write tables.csv comma.txt
+check write tables.csv comma.txt "comma.txt: line 2 isn't a bulletin's codes or one of its readings"
 
 # This isn't 68 mm.
 printf 'bulletin 013011\n013011 68\000.8\n' > zero.txt
-refused 'zero.txt: line 2 has a zero byte' write tables.csv zero.txt
+check write tables.csv zero.txt 'zero.txt: line 2 has a zero byte'
 test ! -s output
 
 printf '301001,sequence,A,301002\n301002,sequence,B,301001\n' > circular.csv
-refused 'circular.csv: code 301001: the sequence contains itself' show circular.csv february.rain
+check show circular.csv february.rain 'circular.csv: code 301001: the sequence contains itself'
 
 printf '013011,rainfall,Precipita\347\343o,mm,1,0,12\n' > latin1.csv
-refused "latin1.csv: line 1: the text isn't UTF-8" show latin1.csv february.rain
+check show latin1.csv february.rain "latin1.csv: line 1: the text isn't UTF-8"
 
 # This message has 101000 031001 013011, a count of 200 and no more data. Those after it are read.
 printf 'RAIN\0\0\0\31\0\3\101\0\37\1\15\13\310' | sealed | cat - february.rain > greedy.rain
-refused "greedy.rain: skipped the message at byte 0: code 101000: the repeat's count is beyond the remaining data" \
-  show tables.csv greedy.rain
+check show tables.csv greedy.rain \
+  "greedy.rain: skipped the message at byte 0: code 101000: the repeat's count is beyond the remaining data"
 diff shown.txt output
 
 head -c 70 february.rain > cut.rain
-refused 'cut.rain: skipped 12 bytes at byte 58: the message is cut short' show tables.csv cut.rain
+check show tables.csv cut.rain 'cut.rain: skipped 12 bytes at byte 58: the message is cut short'
 
-heading=station,wet,dry,trace,missing,total,most
 row_a=83781,1,0,0,0,12.500,12.500
 printf 'bulletin 001001 013011\n001001 83781\n013011 12.5\n' > a.txt
 rainjob write tables.csv a.txt > a.rain
 test "$(od -An -tx1 a.rain | tr -d ' \n')" = 5241494e0000001a000201010d0ba3a283f01381267037373737
-rainjob stats tables.csv a.rain > stats.csv
-printf '%s\n' $heading $row_a | diff - stats.csv
+lines $row_a | check_rows stats tables.csv a.rain
 
 # Some editors begin a file with a byte order mark.
-mark='\357\273\277'
 printf $mark | cat - a.txt > marked.txt
 rainjob write tables.csv marked.txt | cmp - a.rain
 { head -n 1 a.txt; printf $mark; tail -n +2 a.txt; } > marked.txt
-refused "marked.txt: line 2 isn't a bulletin's codes or one of its readings" write tables.csv marked.txt
+check write tables.csv marked.txt "marked.txt: line 2 isn't a bulletin's codes or one of its readings"
 test ! -s output
 
 # This was 682.8 mm before it was cut short.
 printf 'bulletin 001001 013011\n001001 83784\n013011 68' | cat a.txt - > cut.txt
-refused 'cut.txt: line 6 has no line ending' write tables.csv cut.txt
+check write tables.csv cut.txt 'cut.txt: line 6 has no line ending'
 cmp a.rain output
 printf '\r' >> cut.txt
 rainjob write tables.csv cut.txt > both.rain
-rainjob stats tables.csv both.rain > stats.csv
-printf '%s\n' $heading $row_a 83784,1,0,0,0,68.000,68.000 | diff - stats.csv
+lines $row_a 83784,1,0,0,0,68.000,68.000 | check_rows stats tables.csv both.rain
 
 # One bit is flipped, which would make 12.5 mm 217.3. The message after it is still read.
 mismatch="skipped 26 bytes at byte 0: the message's checksum doesn't match its bytes"
 { head -c 16 a.rain; printf '\303'; tail -c +18 a.rain; cat a.rain; } > flipped.rain
-refused "flipped.rain: $mismatch" stats tables.csv flipped.rain
-printf '%s\n' $heading $row_a | diff - output
-refused "flipped.rain: $mismatch" show tables.csv flipped.rain
+lines $row_a | check_rows stats tables.csv flipped.rain "flipped.rain: $mismatch"
+check show tables.csv flipped.rain "flipped.rain: $mismatch"
 rainjob show tables.csv a.rain | diff - output
 
 # A dry month is cut short, and the next message ends just where it would have.
@@ -116,8 +101,8 @@ rainjob write tables.csv day.txt > day.rain
 test "$(wc -c < month.rain)" -eq 64
 test "$(wc -c < day.rain)" -eq 22
 head -c 42 month.rain | cat - day.rain > spliced.rain
-refused 'spliced.rain: skipped 42 bytes at byte 0: the message is cut short' stats tables.csv spliced.rain
-printf '%s\n' $heading missing,0,1,0,0,0.000,0.000 | diff - output
+lines missing,0,1,0,0,0.000,0.000 | check_rows stats tables.csv spliced.rain \
+  'spliced.rain: skipped 42 bytes at byte 0: the message is cut short'
 
 # Whichever byte of a file is damaged, that's reported. If its two messages then get right
 # checksums, the damage reaches their codes and fields.
@@ -126,9 +111,9 @@ for at in $(seq "$(wc -c < february.rain)"); do
     { head -c "$((at - 1))" february.rain; printf "$byte"; tail -c "+$((at + 1))" february.rain; } > damaged.rain
     { head -c 50 damaged.rain | sealed; tail -c +59 damaged.rain | head -c -8 | sealed; } > resealed.rain
     for command in show stats; do
-      survives $command tables.csv damaged.rain
+      run $command tables.csv damaged.rain
       cmp -s damaged.rain february.rain || test -s errors
-      survives $command tables.csv resealed.rain
+      run $command tables.csv resealed.rain
       if grep checksum errors; then exit 1; fi
     done
   done
@@ -140,13 +125,13 @@ printf '# Rain\nbulletin 013011\r013011 682.8\r\n\nbulletin 013011\n 013011 12.5
 rainjob write tables.csv whole.txt > whole.rain
 for size in $(seq 0 "$(wc -c < whole.txt)"); do
   head -c "$size" whole.txt > cut.txt
-  survives write tables.csv cut.txt
+  run write tables.csv cut.txt
   head -c "$(wc -c < output)" whole.rain | cmp - output
 
   sed 's/\r$//' cut.txt | tr '\r' '\n' > lines.txt
   if test -n "$(tail -c 1 cut.txt | tr -d '\r\n')"; then
     line=$(($(wc -l < lines.txt) + 1))
-    refused "cut.txt: line $line has no line ending" write tables.csv cut.txt
+    check write tables.csv cut.txt "cut.txt: line $line has no line ending"
     test "$(wc -c < output)" -eq "$((line > 5 ? 26 : 0))"
   elif grep 'line ending' errors; then
     exit 1
@@ -161,9 +146,9 @@ test ! -s empty.rain
 for size in $(seq 0 30) "$(wc -c < whole.txt)"; do
   for report in whole.txt a.txt; do
     head -c "$size" $report > start.txt
-    survives write tables.csv /dev/stdin < start.txt
+    run write tables.csv /dev/stdin < start.txt
     cat output errors > unmarked
-    printf $mark | cat - start.txt | survives write tables.csv /dev/stdin
+    printf $mark | cat - start.txt | run write tables.csv /dev/stdin
     cat output errors | cmp - unmarked
   done
 done
@@ -171,14 +156,14 @@ done
 # Anywhere else it's refused, and so are a second mark and a part of one.
 for size in $(seq 1 "$(wc -c < a.txt)"); do
   { head -c "$size" a.txt; printf $mark; tail -c "+$((size + 1))" a.txt; } > marked.txt
-  survives write tables.csv marked.txt
+  run write tables.csv marked.txt
   test -s errors
   test ! -s output
 done
 
 for start in $mark$mark '\357' '\357\273' "\n$mark"; do
   printf "$start" | cat - a.txt > marked.txt
-  survives write tables.csv marked.txt
+  run write tables.csv marked.txt
   test -s errors
   test ! -s output
 done
@@ -186,8 +171,8 @@ done
 # The 21st code that the first message follows is its third rainfall.
 (
   export WORK_LIMIT=20
-  refused 'february.rain: skipped the message at byte 0: code 013011: the work limit was reached' \
-    show tables.csv february.rain
+  check show tables.csv february.rain \
+    'february.rain: skipped the message at byte 0: code 013011: the work limit was reached'
 )
 
 # Statistics keep gaps, traces and dry days apart, and add readings of different precisions.
@@ -202,9 +187,7 @@ bulletin 013011 102003 001001 013011
 013011 0
 END
 rainjob write tables.csv season.txt > season.rain
-rainjob stats tables.csv season.rain > stats.csv
-diff - stats.csv <<'END'
-station,wet,dry,trace,missing,total,most
+check_rows stats tables.csv season.rain <<'END'
 1,0,0,0,1,missing,missing
 2,0,1,0,0,0.000,0.000
 82331,2,0,0,0,0.140,0.100
@@ -214,43 +197,33 @@ missing,1,0,0,0,1.000,1.000
 END
 
 # A reading that's too fine to add costs only its own station its row.
-inexact="its total can't be kept exactly in thousandths"
 {
   echo 'bulletin 207003 102003 001001 013011'
   printf '001001 %s\n013011 %s\n' 82331 4 82331 0.0254 83781 12.5
 } > inch.txt
 rainjob write tables.csv inch.txt > inch.rain
-refused "stats: no row for station 82331: $inexact" stats tables.csv inch.rain
-printf '%s\n' $heading $row_a | diff - output
+lines $row_a | check_rows stats tables.csv inch.rain "stats: no row for station 82331: $inexact"
 
 printf 'bulletin 207003 013011\n013011 0.0001\n' > finest.txt
 rainjob write tables.csv finest.txt > finest.rain
-refused "stats: no row for station missing: $inexact" stats tables.csv finest.rain
-echo $heading | diff - output
+check_rows stats tables.csv finest.rain "stats: no row for station missing: $inexact" < /dev/null
 
 # Tables can make 013011 a measure, as they might to copy BUFR's, where -0.1 stands for a trace.
 sed 's/^013011,.*/013011,measure,Rain,mm,1,-1,14/' tables.csv > measures.csv
 printf 'bulletin 013011 013011\n013011 0.1\n013011 -0.1\n' > negative.txt
 rainjob write measures.csv negative.txt > negative.rain
-refused 'stats: no row for station missing: its rainfall is negative' stats measures.csv negative.rain
+check stats measures.csv negative.rain 'stats: no row for station missing: its rainfall is negative'
 
 # If they make the station a measure, a change of precision gives 8378 the units of 83780.
 sed 's/^001001,identifier/001001,measure/' tables.csv > measures.csv
 printf 'bulletin %s 001001 013011\n001001 %s\n013011 1\n' 207000 83780 207001 8378 > two.txt
 rainjob write measures.csv two.txt > two.rain
-rainjob stats measures.csv two.rain > stats.csv
-diff - stats.csv <<'END'
-station,wet,dry,trace,missing,total,most
+check_rows stats measures.csv two.rain <<'END'
 8378,1,0,0,0,1.000,1.000
 83780,1,0,0,0,1.000,1.000
 END
 
 # The statistics depend on the readings alone, and not on the kinds and scales that carry them.
-cat > expected.csv <<'END'
-station,wet,dry,trace,missing,total,most
-10,2,0,0,0,20.000,10.000
-100,0,2,0,0,0.000,0.000
-END
 for station in identifier,,,0,0 count,,,0,0 measure,,,0,-5 measure,,,2,0 rainfall,,,0,0; do
   for rain in rainfall,,,1,0 measure,,,1,-1 identifier,,,0,-5; do
     printf '001001,%s,17\n013011,%s,12\n' "$station" "$rain" > kinds.csv
@@ -258,8 +231,7 @@ for station in identifier,,,0,0 count,,,0,0 measure,,,0,-5 measure,,,2,0 rainfal
       printf 'bulletin %s 102002 001001 013011\n001001 10\n013011 10\n001001 100\n013011 0\n' \
         201000 "$change" > kinds.txt
       rainjob write kinds.csv kinds.txt > kinds.rain
-      rainjob stats kinds.csv kinds.rain > stats.csv
-      diff expected.csv stats.csv
+      lines 10,2,0,0,0,20.000,10.000 100,0,2,0,0,0.000,0.000 | check_rows stats kinds.csv kinds.rain
     done
   done
 done
@@ -267,7 +239,7 @@ done
 printf '001001,measure,Station,,1,0,17\n' > kinds.csv
 printf 'bulletin 001001\n001001 1.5\n' > kinds.txt
 rainjob write kinds.csv kinds.txt > kinds.rain
-refused "stats: no row for station 1.5: its number isn't a whole number of 64 bits" stats kinds.csv kinds.rain
+check stats kinds.csv kinds.rain "stats: no row for station 1.5: its number isn't a whole number of 64 bits"
 
 # Whatever is odd about a station, and wherever that comes, it's named once and the other rows are
 # just as they'd be without it. These tables let any of it through.
@@ -286,7 +258,7 @@ costs_one_row() {
       { head -n $line others.txt; cat $middle; tail -n +$((line + 1)) others.txt; } > mixed.txt
       if test "$1" = 7; then cat seven.txt mixed.txt seven.txt; else cat mixed.txt; fi > all.txt
       rainjob write loose.csv all.txt > all.rain
-      refused "stats: no row for station $1: $2" stats loose.csv all.rain
+      check stats loose.csv all.rain "stats: no row for station $1: $2"
       diff others.csv output
     done
   done
@@ -312,10 +284,10 @@ costs_one_row 15000000000000000000 "$not_whole" \
   printf '001001 %s\n013011 %s\n' 1 1 2.5 9 3 -0.001 4 0.0001 5 2
 } > several.txt
 rainjob write loose.csv several.txt > several.rain
-refused "stats: no row for station 3: its rainfall is negative
-rainjob: stats: no row for station 4: $inexact
-rainjob: stats: no row for station 2.5: $not_whole" stats loose.csv several.rain
-printf '%s\n' $heading 1,1,0,0,0,1.000,1.000 5,1,0,0,0,2.000,2.000 | diff - output
+lines 1,1,0,0,0,1.000,1.000 5,1,0,0,0,2.000,2.000 | check_rows stats loose.csv several.rain \
+  'stats: no row for station 3: its rainfall is negative' \
+  "stats: no row for station 4: $inexact" \
+  "stats: no row for station 2.5: $not_whole"
 
 # A bulletin can have 200,000 stations, though the tables' count stops at 254.
 awk 'BEGIN {

@@ -5,34 +5,24 @@ set -eu
 . test/support/setup.sh
 compile_sanitized hosts/c/rainjob.c hosts/c/example_search.c
 
-# Runs all four commands on all.rain. They have to print just what they do on the given files of
-# whole messages. Any other arguments are the complaints, and the exit has to be 1 just if there are
-# some. What `days` printed is left in `output`.
-reads() {
+# All four commands have to print just the same for all.rain as for the given files of whole messages.
+# Any other arguments are the complaints about all.rain. What `days` printed is left in `output`.
+reads_as() {
   cat /dev/null $1 > whole.rain
   shift
   for command in show stats months days; do
-    status=0
-    rainjob $command tables.csv all.rain > output 2> errors || status=$?
-    for complaint; do echo "rainjob: all.rain: $complaint"; done | diff - errors
-    test $status = $(($# > 0))
     rainjob $command tables.csv whole.rain > expected
+    check $command tables.csv all.rain "$@"
     diff expected output
   done
 }
 
-has_days() { printf '%s\n' station,date,rain,correction "$@" | diff - output; }
-
-# Prints a correction for that day of February.
-correction() {
-  printf 'bulletin 008192 001001 301011 004003 013011\n008192 1\n001001 83784\n004001 2026\n004002 2\n004003 %s\n013011 68.2\n' "$1" |
-    rainjob write tables.csv /dev/stdin
-}
+has_days() { lines "$@" | with_column_names days | diff - output; }
 
 rainjob write tables.csv february.txt > february.rain
 head -c 58 february.rain > a
 tail -c +59 february.rain > b
-correction 19 > c
+sent 83784 2026-02-19 68.2 1 > c
 printf 'ISRA01 SBBR 191200\r\r\n' > h
 printf '\r\n' > crlf
 head -c 20 b > cut_b
@@ -45,15 +35,15 @@ no_mark="the bytes don't begin with RAIN"
 
 # Headings are passed over in silence, even one that has a message's marks.
 cat h a crlf h b crlf > all.rain
-reads 'a b'
+reads_as 'a b'
 echo 'RAINFALL 7777' | cat - a b > all.rain
-reads 'a b'
+reads_as 'a b'
 cp h all.rain
-reads ''
+reads_as ''
 
 # A message that's cut short doesn't cost the next one.
 cat a cut_b c > all.rain
-reads 'a c' "skipped 20 bytes at byte 58: $cut_short"
+reads_as 'a c' "all.rain: skipped 20 bytes at byte 58: $cut_short"
 has_days $a_but_last $c_row
 
 # Another program finds the same.
@@ -66,14 +56,14 @@ END
 
 # The next message is read even if it ends just where the cut one would have.
 head -c 23 a | cat - c b > all.rain
-reads 'c b' "skipped 23 bytes at byte 0: $cut_short"
+reads_as 'c b' "all.rain: skipped 23 bytes at byte 0: $cut_short"
 has_days $b_row $c_row
 
 # Takes the byte of the first message whose lowest bit is changed, and the reason to expect.
 flipped() {
   byte=$(od -An -tu1 -j "$1" -N 1 a)
   { head -c "$1" a; printf "\\$(printf %o $((byte ^ 1)))"; tail -c "+$(($1 + 2))" a; cat b; } > all.rain
-  reads b "skipped 58 bytes at byte 0: $2"
+  reads_as b "all.rain: skipped 58 bytes at byte 0: $2"
   has_days $b_row
 }
 
@@ -84,35 +74,34 @@ flipped 57 "the message's size doesn't match its contents"
 
 # Text is damage if it's too long for a heading, or has no line ending.
 printf '%199s\n' '' | tr ' ' x | cat a - b > all.rain
-reads 'a b'
+reads_as 'a b'
 printf '%200s\n' '' | tr ' ' x | cat a - b > all.rain
-reads 'a b' "skipped 201 bytes at byte 58: $no_mark"
+reads_as 'a b' "all.rain: skipped 201 bytes at byte 58: $no_mark"
 printf RAI | cat a b - > all.rain
-reads 'a b' "skipped 3 bytes at byte 90: $cut_short"
+reads_as 'a b' "all.rain: skipped 3 bytes at byte 90: $cut_short"
 cp february.txt all.rain
-reads '' "skipped 534 bytes at byte 0: $no_mark"
+reads_as '' "all.rain: skipped 534 bytes at byte 0: $no_mark"
 
 # An unbroken stretch is named once, whatever it's made of, and separate ones are each named.
 cat h a h cut_b cut_b c > all.rain
-reads 'a c' "skipped 61 bytes at byte 79: $no_mark"
+reads_as 'a c' "all.rain: skipped 61 bytes at byte 79: $no_mark"
 has_days $a_but_last $c_row
 printf x | cat - a cut_b c cut_b > all.rain
-reads 'a c' "skipped 1 byte at byte 0: $no_mark" "skipped 20 bytes at byte 59: $cut_short" \
-  "skipped 20 bytes at byte 114: $cut_short"
+reads_as 'a c' "all.rain: skipped 1 byte at byte 0: $no_mark" \
+  "all.rain: skipped 20 bytes at byte 59: $cut_short" \
+  "all.rain: skipped 20 bytes at byte 114: $cut_short"
 
 # What's reported of a whole message counts from the start of the file, headings and all.
 cat h a h c > all.rain
 (
   export WORK_LIMIT=10
-  reads c "skipped the message at byte 21: code 101000: the repeat's count is beyond the work limit"
+  reads_as c "all.rain: skipped the message at byte 21: code 101000: the repeat's count is beyond the work limit"
   has_days $c_row
 )
 
-correction 30 | cat h a h - > all.rain
-survives days tables.csv all.rain
-echo 'rainjob: all.rain: message at byte 100: 1 reading left out, with no valid station, date or correction' | diff - errors
-has_days $a_but_last 83784,2026-02-19,682.8,0
+sent 83784 2026-02-30 68.2 1 | cat h a h - > all.rain
+lines $a_but_last 83784,2026-02-19,682.8,0 | check_rows days tables.csv all.rain "$(left_out 100 '1 reading')"
 
 # The tables refuse this message's code, 063255. It's skipped whole, with the message that's inside it.
 { printf 'RAIN\0\0\0\67\0\1\77\377'; cat c; } | sealed | cat - b > all.rain
-reads b "skipped the message at byte 0: code 063255: the code isn't in the tables"
+reads_as b "all.rain: skipped the message at byte 0: code 063255: the code isn't in the tables"

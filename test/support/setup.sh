@@ -1,6 +1,9 @@
 # Each script in test/ begins with this, in the package's folder. It builds the library for C, and
 # moves the script to a new folder with the demo's files.
 
+. test/support/checks.sh
+. test/support/inputs.sh
+
 package=$PWD
 
 # Scripts may run side by side, so each has a build of its own.
@@ -28,19 +31,3 @@ compile_sanitized() { compile '-O1 -g -fsanitize=address,undefined -fno-sanitize
 
 # This is for large inputs, since sanitizers would hide how much time and memory those really take.
 compile_optimized() { compile -O2 "$@"; }
-
-# Prints its input, and then the checksum of that and 7777. gzip ends with the same checksum, lowest
-# byte first, and a size.
-sealed() {
-  tee covered
-  printf "$(gzip < covered | tail -c 8 | od -An -to1 | awk '{ for (n = 4; n; n--) printf "\\%s", $n }')7777"
-}
-
-# The job either succeeds quietly or says why it can't. A sanitizer also exits with 1, so only the
-# job's own complaints are allowed.
-survives() {
-  status=0
-  rainjob "$@" > output 2> errors || status=$?
-  if test -s errors; then test "$status" = 1; else test "$status" = 0; fi
-  if grep -v '^rainjob: ' errors; then exit 1; fi
-}

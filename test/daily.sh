@@ -7,6 +7,8 @@ compile_sanitized hosts/c/rainjob.c hosts/c/example_record.c
 
 disputed() { echo "all.rain: station $1 is disputed on $2"; }
 
+# ---- Resends, corrections and disputes ----
+
 # A bulletin that's sent again changes nothing.
 rainjob write tables.csv february.txt > f.rain
 cat > f.days <<'END'
@@ -76,6 +78,8 @@ sent 83781 2026-02-17 0 1 >> all.rain
 sed 's/17,0.0,0/17,0.0,1/; s/12.5/12.50/' f.days | check_rows days tables.csv all.rain
 check_rows months tables.csv all.rain < f.months
 
+# ---- Readings that are left out ----
+
 # A reading with no real date or no station is reported, unless it's missing.
 { sent 7 2024-02-29 1.5; sent 7 2026-02-30 missing; } > all.rain
 lines 7,2024-02-29,1.5,0 | check_rows days tables.csv all.rain
@@ -120,6 +124,13 @@ for correction in 0 missing ''; do changes_nothing 83784 missing-2-19 "$correcti
 } | rainjob write tables.csv /dev/stdin | cat first.rain - > all.rain
 sed 's/682.8,0/68.2,1/' first.days | check_rows days tables.csv all.rain "$(left_out 58 '2 readings')"
 
+# Nothing carries over from one bulletin to the next.
+printf 'bulletin 013011 013011 013011\n013011 1\n013011 missing\n013011 trace\n' > bare.txt
+{ sent 7 2026-01-01 1; rainjob write tables.csv bare.txt; } > all.rain
+lines 7,2026-01-01,1.0,0 | check_rows days tables.csv all.rain "$(left_out 33 '2 readings')"
+
+# ---- Rows and their order ----
+
 # Stations are in the order of their numbers, and a reading keeps all of its decimals.
 { sent_under 207003 7 2026-01-31 0.0254; sent 7 2026-02-01 4; sent 10 2026-01-31 0; } > all.rain
 lines 7,2026-01-31,0.0254,0 7,2026-02-01,4.0,0 10,2026-01-31,0.0,0 | check_rows days tables.csv all.rain
@@ -143,10 +154,7 @@ check_rows months tables.csv all.rain "$(disputed 8 2100-02-01)" <<'END'
 8,2100-02,0,0,0,27,1,missing,missing
 END
 
-# Nothing carries over from one bulletin to the next.
-printf 'bulletin 013011 013011 013011\n013011 1\n013011 missing\n013011 trace\n' > bare.txt
-{ sent 7 2026-01-01 1; rainjob write tables.csv bare.txt; } > all.rain
-lines 7,2026-01-01,1.0,0 | check_rows days tables.csv all.rain "$(left_out 33 '2 readings')"
+# ---- Damage and skipped messages ----
 
 # A correction that's damaged or cut short is skipped.
 { head -c 24 fix.rain; printf '\377'; tail -c +26 fix.rain; cat f.rain; head -c 20 fix.rain; } > all.rain
@@ -169,14 +177,18 @@ done
 cp f.rain all.rain
 (
   export WORK_LIMIT=20
-  head -n 1 f.days |
-    check_rows days tables.csv all.rain 'all.rain: skipped the message at byte 0: code 013011: the work limit was reached'
+  head -n 1 f.days | check_rows days tables.csv all.rain \
+    'all.rain: skipped the message at byte 0: code 013011: the work limit was reached'
 )
+
+# ---- Other tables ----
 
 # Tables needn't have the correction number.
 grep -v ^008192 tables.csv > older.csv
 check_rows days older.csv all.rain < f.days
 check_rows months older.csv all.rain < f.months
+
+# ---- Months that lose their rows ----
 
 # Takes the reason, a change of precision, and the rain of station 7's first days in February.
 # Its other months and its neighbors keep their rows, and a dispute in that month is still named.

@@ -33,6 +33,8 @@ c_row=83784,2026-02-19,68.2,1
 cut_short='the message is cut short'
 no_mark="the bytes don't begin with RAIN"
 
+# ---- Headings ----
+
 # Headings are passed over in silence, even one that has a message's marks.
 cat h a crlf h b crlf > all.rain
 reads_as 'a b'
@@ -40,6 +42,21 @@ echo 'RAINFALL 7777' | cat - a b > all.rain
 reads_as 'a b'
 cp h all.rain
 reads_as ''
+
+# Text is damage if it's too long for a heading, or has no line ending.
+printf '%199s\n' '' | tr ' ' x | cat a - b > all.rain
+reads_as 'a b'
+printf '%200s\n' '' | tr ' ' x | cat a - b > all.rain
+reads_as 'a b' "all.rain: skipped 201 bytes at byte 58: $no_mark"
+printf RAI | cat a b - > all.rain
+reads_as 'a b' "all.rain: skipped 3 bytes at byte 90: $cut_short"
+cp february.txt all.rain
+reads_as '' "all.rain: skipped 534 bytes at byte 0: $no_mark"
+
+# ---- Messages that are cut short ----
+
+head -c 70 february.rain > cut.rain
+check show tables.csv cut.rain 'cut.rain: skipped 12 bytes at byte 58: the message is cut short'
 
 # A message that's cut short doesn't cost the next one.
 cat a cut_b c > all.rain
@@ -59,6 +76,19 @@ head -c 23 a | cat - c b > all.rain
 reads_as 'c b' "all.rain: skipped 23 bytes at byte 0: $cut_short"
 has_days $b_row $c_row
 
+# A dry month is cut short, and the next message ends just where it would have.
+{ echo 'bulletin 101028 013011'; yes '013011 0' | head -n 28; } > month.txt
+printf 'bulletin 013011\n013011 0\n' > day.txt
+rainjob write tables.csv month.txt > month.rain
+rainjob write tables.csv day.txt > day.rain
+test "$(wc -c < month.rain)" -eq 64
+test "$(wc -c < day.rain)" -eq 22
+head -c 42 month.rain | cat - day.rain > spliced.rain
+lines missing,0,1,0,0,0.000,0.000 | check_rows stats tables.csv spliced.rain \
+  'spliced.rain: skipped 42 bytes at byte 0: the message is cut short'
+
+# ---- Changed bytes ----
+
 # Takes the byte of the first message whose lowest bit is changed, and the reason to expect.
 flipped() {
   byte=$(od -An -tu1 -j "$1" -N 1 a)
@@ -72,15 +102,30 @@ flipped 7 "$cut_short"
 flipped 30 "the message's checksum doesn't match its bytes"
 flipped 57 "the message's size doesn't match its contents"
 
-# Text is damage if it's too long for a heading, or has no line ending.
-printf '%199s\n' '' | tr ' ' x | cat a - b > all.rain
-reads_as 'a b'
-printf '%200s\n' '' | tr ' ' x | cat a - b > all.rain
-reads_as 'a b' "all.rain: skipped 201 bytes at byte 58: $no_mark"
-printf RAI | cat a b - > all.rain
-reads_as 'a b' "all.rain: skipped 3 bytes at byte 90: $cut_short"
-cp february.txt all.rain
-reads_as '' "all.rain: skipped 534 bytes at byte 0: $no_mark"
+# One bit is flipped, which would make 12.5 mm 217.3. The message after it is still read.
+printf 'bulletin 001001 013011\n001001 83781\n013011 12.5\n' | rainjob write tables.csv /dev/stdin > one.rain
+mismatch="skipped 26 bytes at byte 0: the message's checksum doesn't match its bytes"
+{ head -c 16 one.rain; printf '\303'; tail -c +18 one.rain; cat one.rain; } > flipped.rain
+lines 83781,1,0,0,0,12.500,12.500 | check_rows stats tables.csv flipped.rain "flipped.rain: $mismatch"
+check show tables.csv flipped.rain "flipped.rain: $mismatch"
+rainjob show tables.csv one.rain | diff - output
+
+# Whichever byte of a file is damaged, that's reported. If its two messages then get right
+# checksums, the damage reaches their codes and fields.
+for at in $(seq "$(wc -c < february.rain)"); do
+  for byte in '\000' '\377'; do
+    { head -c "$((at - 1))" february.rain; printf "$byte"; tail -c "+$((at + 1))" february.rain; } > damaged.rain
+    { head -c 50 damaged.rain | sealed; tail -c +59 damaged.rain | head -c -8 | sealed; } > resealed.rain
+    for command in show stats; do
+      run $command tables.csv damaged.rain
+      cmp -s damaged.rain february.rain || test -s errors
+      run $command tables.csv resealed.rain
+      if grep checksum errors; then exit 1; fi
+    done
+  done
+done
+
+# ---- What is reported ----
 
 # An unbroken stretch is named once, whatever it's made of, and separate ones are each named.
 cat h a h cut_b cut_b c > all.rain

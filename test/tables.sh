@@ -5,6 +5,10 @@ set -eu
 . test/support/setup.sh
 compile_sanitized hosts/c/rainjob.c
 
+rainjob write tables.csv february.txt > february.rain
+
+# ---- Line endings ----
+
 # With a width of 1 in place of 12, this 30.0 mm would be read as 240.7.
 printf 'bulletin 001001 013011\n001001 83784\n013011 30.0\n' > report.txt
 cut='001001,identifier,Station,,0,0,17\n013011,rainfall,Rain,mm,1,0,1'
@@ -25,6 +29,8 @@ printf ' ' | cat tables.csv - | check_tables "line 17: $unended"
 check_tables < /dev/null
 printf $mark | check_tables
 
+# ---- Zero bytes, byte order marks and other encodings ----
+
 # These would be shown as Rain, and as meters.
 zero='the line has a zero byte'
 printf '013012,rainfall,Rain\000fall,mm,1,0,12\n' | check_tables "line 1: $zero"
@@ -40,5 +46,13 @@ printf "$mark$mark$row" | check_tables "line 1: $marked"
 printf "$mark$row" | check_tables
 printf "013012,rainfall,R${mark}ain,mm,1,0,12\n" | check_tables
 
+printf '013011,rainfall,Precipita\347\343o,mm,1,0,12\n' > latin1.csv
+check show latin1.csv february.rain "latin1.csv: line 1: the text isn't UTF-8"
+
+# ---- Rows and sequences ----
+
 # A row can have blanks at its ends, even next to a quote.
 printf ' "013012",rainfall,R,mm,1,0,"12" \n' | check_tables
+
+printf '301001,sequence,A,301002\n301002,sequence,B,301001\n' > circular.csv
+check show circular.csv february.rain 'circular.csv: code 301001: the sequence contains itself'

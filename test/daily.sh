@@ -154,6 +154,38 @@ check_rows months tables.csv all.rain "$(disputed 8 2100-02-01)" <<'END'
 8,2100-02,0,0,0,27,1,missing,missing
 END
 
+# ---- Mistakes that pass without a complaint, as README.md's limits say ----
+
+# A correction number carries on to the next station, whose false reading then outranks its correction.
+{
+  lines 'bulletin 008192 301011 004003 102002 001001 013011' '008192 2' '004001 2026' '004002 2' '004003 19'
+  printf '001001 %s\n013011 %s\n' 83781 5 83784 682.8
+} | rainjob write tables.csv /dev/stdin | cat - fix.rain > all.rain
+lines 83781,2026-02-19,5.0,2 83784,2026-02-19,682.8,2 | check_rows days tables.csv all.rain
+
+# The year 26 doesn't correct 2026.
+sent 83784 26-02-19 68.2 1 | cat first.rain - > all.rain
+lines 83784,0026-02-19,68.2,1 | LC_ALL=C sort - first.days | check_rows days tables.csv all.rain
+
+# A correction of one day withdraws another that it gives as missing.
+{
+  lines 'bulletin 008192 001001 301011 102002 004003 013011' '008192 1' '001001 83784' '004001 2026' '004002 2'
+  printf '004003 %s\n013011 %s\n' 18 missing 19 68.2
+} | rainjob write tables.csv /dev/stdin | cat first.rain - > all.rain
+sed 's/12.5,0/missing,1/; s/682.8,0/68.2,1/' first.days | check_rows days tables.csv all.rain
+
+# Two equal readings for a day count as one, except in `stats`.
+{
+  lines 'bulletin 001001 301011 004003 013011 013011' '001001 7' '004001 2026' '004002 2' '004003 19'
+  lines '013011 5' '013011 5'
+} | rainjob write tables.csv /dev/stdin > all.rain
+lines 7,2026-02,1,0,0,27,0,5.000,5.000 | check_rows months tables.csv all.rain
+lines 7,2,0,0,0,10.000,5.000 | check_rows stats tables.csv all.rain
+
+# Short text passes as a heading.
+echo '404 Not Found' > all.rain
+check_rows days tables.csv all.rain < /dev/null
+
 # ---- Damage and skipped messages ----
 
 # A correction that's damaged or cut short is skipped.

@@ -6,9 +6,6 @@ set -eu
 compile_optimized hosts/c/rainjob.c test/support/within_limits.c
 limited_by=within_limits
 
-# Prints some text that many times. An N in it stands for LF, and an R for CR.
-repeated() { yes "$1" | head -n "$2" | tr -d '\n' | tr NR '\n\r'; }
-
 bad_row="line 1: code 013011: the row doesn't have the cells of a table entry"
 { printf 013011; repeated , 20000000; echo; } | check_tables "$bad_row"
 { printf 013011; repeated ,x 10000000; echo; } | check_tables "$bad_row"

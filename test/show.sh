@@ -38,6 +38,25 @@ diff shown.txt output
 
 # ---- Long labels and deep repeats ----
 
+# A label is cut after 200 bytes, or before the character that has the 201st.
+x199=$(repeated x 199) y200=$(repeated y 200)
+lines "001001,identifier,${x199}xx,,0,0,17" "013011,rainfall,${x199}ç,$y200,1,0,12" > labels.csv
+lines 'bulletin 001001 013011' '001001 83781' '013011 12.5' | rainjob write labels.csv /dev/stdin > labels.rain
+check show labels.csv labels.rain
+lines 'bulletin 001001 013011' "001001 83781  # ${x199}x..." "013011 12.5  # $x199... ($y200)" | diff - output
+
+# Takes how many repeats a reading is in, and how many blanks it's indented by.
+is_indented() {
+  codes="$(printf '1%02d001 ' $(seq "$1" -1 1))013011"
+  lines "bulletin $codes" '013011 1' | rainjob write tables.csv /dev/stdin > deep.rain
+  check show tables.csv deep.rain
+  lines "bulletin $codes" "$(repeated ' ' "$2")013011 1.0  # Precipitação (mm)" | diff - output
+}
+
+is_indented 19 38
+is_indented 20 40
+is_indented 21 40
+
 # Prints tables with repeats that many deep around 013011, whose name and unit have that many
 # letters of two bytes each. Sequence 300000 is the outermost.
 nested_tables() {

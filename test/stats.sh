@@ -31,6 +31,19 @@ check_rows stats tables.csv season.rain <<'END'
 missing,1,0,0,0,1.000,1.000
 END
 
+# Stations come in the order of their numbers, and then a trace and a missing one.
+lines 001001,rainfall,Station,,0,0,17 013011,rainfall,Rain,mm,1,0,12 > order.csv
+{
+  echo 'bulletin 102004 001001 013011'
+  printf '001001 %s\n013011 %s\n' missing 1 trace 2 10 3 9 trace
+} | rainjob write order.csv /dev/stdin > order.rain
+check_rows stats order.csv order.rain <<'END'
+9,0,0,1,0,trace,trace
+10,1,0,0,0,3.000,3.000
+trace,1,0,0,0,2.000,2.000
+missing,1,0,0,0,1.000,1.000
+END
+
 # If the tables make the station a measure, a change of precision gives 8378 the units of 83780.
 sed 's/^001001,identifier/001001,measure/' tables.csv > measures.csv
 printf 'bulletin %s 001001 013011\n001001 %s\n013011 1\n' 207000 83780 207001 8378 > two.txt

@@ -54,5 +54,18 @@ check show latin1.csv february.rain "latin1.csv: line 1: the text isn't UTF-8"
 # A row can have blanks at its ends, even next to a quote.
 printf ' "013012",rainfall,R,mm,1,0,"12" \n' | check_tables
 
+# Between a quote and a comma, it can't.
+bad_row="the row doesn't have the cells of a table entry"
+echo '013011,rainfall, "Rain",mm,1,0,12' | check_tables "line 1: $bad_row"
+echo '013011,rainfall,"Rain" ,mm,1,0,12' | check_tables "line 1: $bad_row"
+
 printf '301001,sequence,A,301002\n301002,sequence,B,301001\n' > circular.csv
 check show circular.csv february.rain 'circular.csv: code 301001: the sequence contains itself'
+
+# ---- Which fault is named ----
+
+# It's in the first bad line. There, no ending comes first, then a zero byte, and then a stray mark.
+printf '013011,rainfall,Rain,mm,1,0,57\n#\000\n# end' |
+  check_tables "line 1: code 013011: the element's scale, reference or width isn't allowed"
+printf '#\000' | check_tables "line 1: $unended"
+printf "\n$mark#\000\n" | check_tables "line 2: $zero"

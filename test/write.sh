@@ -18,7 +18,24 @@ test "$(od -An -tx1 a.rain | tr -d ' \n')" = 5241494e0000001a000201010d0ba3a283f
 rainjob write tables.csv empty.txt > empty.rain
 test ! -s empty.rain
 
+# The smallest message has no codes.
+echo bulletin | rainjob write tables.csv /dev/stdin > least.rain
+test "$(od -An -tx1 least.rain | tr -d ' \n')" = 5241494e000000120000aac689bb37373737
+check show tables.csv least.rain
+echo bulletin | diff - output
+
+# A tab does for a blank, and a comment needs neither before it.
+printf 'bulletin\t001001\t013011\n001001\t83781\n013011\t12.5#mm\n' > tabs.txt
+rainjob write tables.csv tabs.txt | cmp - a.rain
+
 # ---- Bad lines and bulletins ----
+
+# In each of these, the last line is the bad one.
+for report in '013011 1' 'bulletin 13011' 'bulletin 013011\n013011' 'bulletin 013011\n013011 1 mm'; do
+  printf "$report\n" > bad.txt
+  check write tables.csv bad.txt "bad.txt: line $(wc -l < bad.txt) $bad_line"
+  test ! -s output
+done
 
 printf 'bulletin 013011\n013011 0.04\n' > fine.txt
 check write tables.csv fine.txt \

@@ -46,8 +46,6 @@ check_tables() {
   test ! -s output
 }
 
-lines() { printf '%s\n' "$@"; }
-
 # These are complaints, or parts of them, that several scripts expect.
 inexact="its total can't be kept exactly in thousandths"
 left_out() { echo "all.rain: message at byte $1: $2 left out, with no valid station, date or correction"; }

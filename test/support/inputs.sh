@@ -3,6 +3,11 @@
 # The byte order mark, as printf takes it.
 mark='\357\273\277'
 
+lines() { printf '%s\n' "$@"; }
+
+# Prints some text that many times. An N in it stands for LF, and an R for CR.
+repeated() { yes "$1" | head -n "$2" | tr -d '\n' | tr NR '\n\r'; }
+
 # Prints a message of one reading, for tables.csv. Takes the station, the date, the rain, and any
 # correction number.
 sent() {

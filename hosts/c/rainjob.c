@@ -16,8 +16,10 @@ static const char usage[] =
     "       rainjob months TABLES BULLETINS\n"
     "WORK_LIMIT sets the most steps that one message may take.\n";
 
+enum { DEFAULT_WORK_LIMIT = 1000000 };
+
 // Each returns whether it had nothing to report.
-typedef bool Command(const rain_Tables *tables, const char *path);
+typedef bool Command(const Job *job);
 
 static Command *find_command(const char *name) {
   if (strcmp(name, "write") == 0) return write_report;
@@ -28,6 +30,16 @@ static Command *find_command(const char *name) {
   return NULL;
 }
 
+static int64_t read_work_limit(void) {
+  const char *text = getenv("WORK_LIMIT");
+  if (!text) return DEFAULT_WORK_LIMIT;
+
+  char *end;
+  int64_t limit = strtoll(text, &end, 10);
+  if (end == text || *end || limit < 0) die("WORK_LIMIT", "it isn't a number of steps");
+  return limit;
+}
+
 int main(int argc, char **argv) {
   Command *command = argc == 4 ? find_command(argv[1]) : NULL;
   if (!command) {
@@ -35,13 +47,7 @@ int main(int argc, char **argv) {
     return 2;
   }
 
-  const char *limit = getenv("WORK_LIMIT");
-  if (limit) {
-    char *end;
-    work_limit = strtoll(limit, &end, 10);
-    if (end == limit || *end || work_limit < 0) die("WORK_LIMIT", "it isn't a number of steps");
-  }
-
+  int64_t work_limit = read_work_limit();
   rain_Bytes contents = read_file(argv[2]);
   rain_TablesOrProblem tables = rain_Tables_parse(contents);
   free((void *)contents.data);
@@ -50,7 +56,7 @@ int main(int argc, char **argv) {
     return 1;
   }
 
-  bool is_ok = command(&tables.ok, argv[3]);
+  bool is_ok = command(&(Job){.tables = &tables.ok, .path = argv[3], .work_limit = work_limit});
   rain_drop_Tables(&tables.ok);
   if (fflush(stdout) != 0 || ferror(stdout)) die("standard output", "can't write it");
   return is_ok ? 0 : 1;

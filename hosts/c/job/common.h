@@ -4,7 +4,12 @@
 #include <stdlib.h>
 #include "rain.h"
 
-static int64_t work_limit = 1000000;
+// What a command works on.
+typedef struct {
+  const rain_Tables *tables;
+  const char *path;    // The report, or the file of bulletins.
+  int64_t work_limit;  // The most steps that one message may take.
+} Job;
 
 static _Noreturn void die(const char *where, const char *why) {
   fprintf(stderr, "rainjob: %s: %s\n", where, why);

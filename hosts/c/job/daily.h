@@ -3,29 +3,41 @@
 #include "messages.h"
 #include "tally.h"
 
-static rain_DailyRecord record;
-
-static bool add_to_record(const Message *message) {
-  rain_IntOrProblem left_out = rain_DailyRecord_add(&record, message->tables, message->bytes, work_limit);
-  if (left_out.kind == rain_IntOrProblem_failed) return skip(message, left_out.failed);
-  if (!left_out.ok) return true;
-
-  fprintf(stderr, "rainjob: %s: message at byte %zu: %" PRId64 " %s left out, with no valid station, date or correction\n",
-          message->path, message->at, left_out.ok, left_out.ok == 1 ? "reading" : "readings");
-  return false;
+static void report_left_out(const char *path, Message message, int64_t count) {
+  fprintf(stderr,
+          "rainjob: %s: message at byte %zu: %" PRId64 " %s left out, with no valid station, date or correction\n",
+          path, message.at, count, count == 1 ? "reading" : "readings");
 }
 
-// Lists a file's days, and returns whether there was nothing to report. The caller frees them.
-static bool read_days(const rain_Tables *tables, const char *path, rain_DailyEntryList *days) {
+// Adds each message in the job's file, and returns whether nothing was skipped or left out.
+static bool add_file_to_record(const Job *job, rain_DailyRecord *record) {
+  MessageFile file = open_messages(job);
+  bool is_all_dated = true;
+  for (Message message; next_message(&file, &message);) {
+    rain_IntOrProblem left_out = rain_DailyRecord_add(record, job->tables, message.bytes, job->work_limit);
+    if (left_out.kind == rain_IntOrProblem_failed) {
+      skip_message(&file, message, left_out.failed);
+    } else if (left_out.ok) {
+      report_left_out(job->path, message, left_out.ok);
+      is_all_dated = false;
+    }
+  }
+
+  return close_messages(&file) && is_all_dated;
+}
+
+// Lists the days in the job's file, and returns whether there was nothing to report. The caller frees them.
+static bool read_days(const Job *job, rain_DailyEntryList *days) {
+  rain_DailyRecord record;
   rain_DailyRecord_new(&record);
-  bool is_ok = each_message(tables, path, add_to_record);
+  bool is_ok = add_file_to_record(job, &record);
   *days = rain_DailyRecord_entries(&record);
   rain_drop_DailyRecord(&record);
 
   for (size_t i = 0; i < days->size; i++) {
     const rain_DailyEntry *day = &days->data[i];
     if (day->rain.kind != rain_Rain_disputed) continue;
-    fprintf(stderr, "rainjob: %s: station %" PRId64 " is disputed on %04d-%02d-%02d\n", path, day->station,
+    fprintf(stderr, "rainjob: %s: station %" PRId64 " is disputed on %04d-%02d-%02d\n", job->path, day->station,
             day->date.year, day->date.month, day->date.day);
     is_ok = false;
   }
@@ -33,9 +45,9 @@ static bool read_days(const rain_Tables *tables, const char *path, rain_DailyEnt
   return is_ok;
 }
 
-static bool print_days(const rain_Tables *tables, const char *path) {
+static bool print_days(const Job *job) {
   rain_DailyEntryList days;
-  bool is_ok = read_days(tables, path, &days);
+  bool is_ok = read_days(job, &days);
   puts("station,date,rain,correction");
   for (size_t i = 0; i < days.size; i++) {
     const rain_DailyEntry *day = &days.data[i];
@@ -84,9 +96,9 @@ static bool print_month(const rain_DailyEntry *days, size_t count) {
   return true;
 }
 
-static bool print_months(const rain_Tables *tables, const char *path) {
+static bool print_months(const Job *job) {
   rain_DailyEntryList days;
-  bool is_ok = read_days(tables, path, &days);
+  bool is_ok = read_days(job, &days);
   puts("station,month,wet,dry,trace,missing,disputed,total,most");
   for (size_t first = 0, end = 0; first < days.size; first = end) {
     while (end < days.size && is_same_station_and_month(&days.data[first], &days.data[end])) end++;

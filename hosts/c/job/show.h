@@ -16,7 +16,7 @@ static void print_label(rain_Str label) {
 }
 
 // Prints the bulletin as a report that `write` can read.
-static void show(const rain_Bulletin *bulletin) {
+static void show_bulletin(const rain_Bulletin *bulletin) {
   printf("bulletin");
   for (size_t i = 0; i < bulletin->codes.size; i++) printf(" %06u", bulletin->codes.data[i]);
   putchar('\n');
@@ -38,6 +38,12 @@ static void show(const rain_Bulletin *bulletin) {
   }
 }
 
-static bool show_message(const Message *message) { return with_bulletin(message, show); }
+static bool show_file(const Job *job) {
+  MessageFile file = open_messages(job);
+  for (rain_Bulletin bulletin; next_bulletin(&file, &bulletin);) {
+    show_bulletin(&bulletin);
+    rain_drop_Bulletin(&bulletin);
+  }
 
-static bool show_file(const rain_Tables *tables, const char *path) { return each_message(tables, path, show_message); }
+  return close_messages(&file);
+}

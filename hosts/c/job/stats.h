@@ -78,10 +78,14 @@ static void print_station(const void *node, VISIT visit, int depth) {
   putchar('\n');
 }
 
-static bool add_message_to_stats(const Message *message) { return with_bulletin(message, add_to_stats); }
+static bool print_stats(const Job *job) {
+  MessageFile file = open_messages(job);
+  for (rain_Bulletin bulletin; next_bulletin(&file, &bulletin);) {
+    add_to_stats(&bulletin);
+    rain_drop_Bulletin(&bulletin);
+  }
 
-static bool print_stats(const rain_Tables *tables, const char *path) {
-  bool is_ok = each_message(tables, path, add_message_to_stats);
+  bool is_ok = close_messages(&file);
   puts("station,wet,dry,trace,missing,total,most");
   twalk(stations, print_station);
   return is_ok && !is_any_row_lost;

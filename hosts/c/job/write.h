@@ -63,13 +63,14 @@ static bool add_reading(Draft *draft, const char *code_word) {
   return true;
 }
 
-static bool write_draft(const rain_Tables *tables, const char *path, const Draft *draft) {
+static bool write_draft(const Job *job, const Draft *draft) {
   if (!draft->line) return true;
 
-  rain_U8ListOrProblem message = rain_encode(tables, (rain_U32Slice){draft->codes, draft->code_count},
-                                             (rain_ReadingSlice){draft->readings, draft->reading_count}, work_limit);
+  rain_U32Slice codes = {draft->codes, draft->code_count};
+  rain_ReadingSlice readings = {draft->readings, draft->reading_count};
+  rain_U8ListOrProblem message = rain_encode(job->tables, codes, readings, job->work_limit);
   if (message.kind == rain_U8ListOrProblem_failed) {
-    print_problem(path, "bulletin at line", draft->line, message.failed);
+    print_problem(job->path, "bulletin at line", draft->line, message.failed);
     return false;
   }
 
@@ -79,7 +80,8 @@ static bool write_draft(const rain_Tables *tables, const char *path, const Draft
 }
 
 // Stops at the first mistake, having written only the whole messages before it.
-static bool write_report(const rain_Tables *tables, const char *path) {
+static bool write_report(const Job *job) {
+  const char *path = job->path;
   FILE *report = fopen(path, "r");
   if (!report) die(path, "can't open it");
 
@@ -104,7 +106,7 @@ static bool write_report(const rain_Tables *tables, const char *path) {
     if (!first) continue;
 
     if (strcmp(first, "bulletin") == 0) {
-      if (!(is_ok = write_draft(tables, path, &draft))) break;
+      if (!(is_ok = write_draft(job, &draft))) break;
       draft.line = number;
       draft.code_count = draft.reading_count = 0;
       is_ok = add_codes(&draft);
@@ -116,7 +118,7 @@ static bool write_report(const rain_Tables *tables, const char *path) {
   }
 
   if (is_ok && ferror(report)) die(path, "can't read it");
-  is_ok = is_ok && write_draft(tables, path, &draft);
+  is_ok = is_ok && write_draft(job, &draft);
   fclose(report);
   free(line);
   free(draft.codes);

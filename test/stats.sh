@@ -66,14 +66,19 @@ for station in identifier,,,0,0 count,,,0,0 measure,,,0,-5 measure,,,2,0 rainfal
   done
 done
 
-# A bulletin can have 200,000 stations, though the tables' count stops at 254.
+# A bulletin can have 200,000 stations, though the tables' count stops at 254. Here they come in rising,
+# falling and shuffled order.
 awk 'BEGIN {
-  print "bulletin 102000 031001 001001 013011\n031001 200000"
-  for (n = 1; n <= 200000; n++) print "001001 " n "\n013011 " n % 1000 ".5"
-}' > network.txt
-rainjob write tables.csv network.txt > network.rain
-rainjob stats tables.csv network.rain > stats.csv
-test "$(sed -n 200000p stats.csv)" = 199999,1,0,0,0,999.500,999.500
+  for (n = 1; n <= 200000; n++) printf "%d,1,0,0,0,%d.500,%d.500\n", n, n % 1000, n % 1000
+}' > network.rows
+for stride in 1 199999 7919; do
+  awk -v stride=$stride 'BEGIN {
+    print "bulletin 102000 031001 001001 013011\n031001 200000"
+    for (i = 0; i < 200000; i++) { n = 1 + i * stride % 200000; print "001001 " n "\n013011 " n % 1000 ".5" }
+  }' > network.txt
+  rainjob write tables.csv network.txt > network.rain
+  check_rows stats tables.csv network.rain < network.rows
+done
 
 # ---- Stations that lose their rows ----
 

@@ -11,11 +11,8 @@ typedef struct {
   int64_t wet, dry, traces, missing, total, most;
 } Tally;
 
-static bool is_any_row_lost;
-
 static void lose_row(Tally *tally, const char *fault) {
   if (!tally->fault) tally->fault = fault;
-  is_any_row_lost = true;
 }
 
 static void add_rainfall(Tally *tally, rain_Value value) {

@@ -1,7 +1,6 @@
 // A small batch job that keeps the files and the statistics, and leaves the format to the library.
 //
 // The commands are in job/. They're included here, so that this is the only file to compile.
-#define _XOPEN_SOURCE 700
 #include <string.h>
 #include "job/daily.h"
 #include "job/show.h"

@@ -25,11 +25,15 @@ static void *with_room(void *items, size_t size, size_t *capacity, size_t item_s
   return items;
 }
 
-// The caller frees the contents.
-static rain_Bytes read_file(const char *path) {
+static FILE *open_file(const char *path) {
   FILE *file = fopen(path, "rb");
   if (!file) die(path, "can't open it");
+  return file;
+}
 
+// The caller frees the contents.
+static rain_Bytes read_file(const char *path) {
+  FILE *file = open_file(path);
   uint8_t *data = NULL;
   size_t size = 0, capacity = 0;
   while (!feof(file)) {

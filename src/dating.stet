@@ -98,8 +98,9 @@ pub proof fn no_correction_is_lost_in_silence(fields: [Observation], at: Int) {
   }
 }
 
-// What a bulletin has said so far. A number is none if the last one given was no use.
-data Heading {
+// The station, date and correction number that a bulletin has given so far. A number is none if the
+// last one given was no use.
+data LatestNumbers {
   station: Int? = none,
   year: Int? = none,
   month: Int? = none,
@@ -107,7 +108,7 @@ data Heading {
   correction: Int? = 0,
 }
 
-fn Heading.dated(self, value: Value) -> DatedReading? {
+fn LatestNumbers.dated(self, value: Value) -> DatedReading? {
   date = try Date.of(try @year, try @month, try @day)
   DatedReading {
     day: StationDay { station: try @station, date },
@@ -116,12 +117,16 @@ fn Heading.dated(self, value: Value) -> DatedReading? {
   }
 }
 
-// Whether a reading that this heading can't date has to be reported. A missing one matters only as
-// a withdrawal, and senders pad each month to 31 days with missing ones.
-fn Heading.would_lose(self, value: Value) -> Bool {
-  if value is not :missing { return true }
-  is_padded_day = @day is some(29..=31) and Heading { ..self, day: 1 }.dated(value) is not none
-  @correction != 0 and not is_padded_day
+// Whether a reading that these numbers can't date has to be reported. A missing one matters only as
+// a withdrawal.
+fn LatestNumbers.would_lose(self, value: Value) -> Bool {
+  value is not :missing or (@correction != 0 and not @is_padded_day())
+}
+
+// Senders pad each month to 31 days with missing readings. Every month has a 1st, so if a reading
+// could be dated on that, then nothing but its day is wrong.
+fn LatestNumbers.is_padded_day(self) -> Bool {
+  @day is some(29..=31) and LatestNumbers { ..self, day: 1 }.dated(:missing) is not none
 }
 
 // Returns none unless the value is a whole number of 64 bits, at whatever scale.
@@ -144,26 +149,26 @@ pub fn date_readings(observations: [Observation]) -> (List<DatedReading>, Size) 
   claim result.0 == dated_in(observations)
   claim result.1 == left_out_of(observations)
 
-  var heading = Heading {}, readings = List<DatedReading>(), left_out = 0
+  var latest = LatestNumbers {}, readings = List<DatedReading>(), left_out = 0
   for at, each in observations {
     spec before = observations[..at]
 
     invariant readings == dated_in(before) and left_out == left_out_of(before) and left_out <= at
-    invariant heading.station == whole_number(last_value(before, 1001))
-    invariant heading.year == whole_number(last_value(before, 4001))
-    invariant heading.month == whole_number(last_value(before, 4002))
-    invariant heading.day == whole_number(last_value(before, 4003))
-    invariant heading.correction == correction_number(last_value(before, 8192))
+    invariant latest.station == whole_number(last_value(before, 1001))
+    invariant latest.year == whole_number(last_value(before, 4001))
+    invariant latest.month == whole_number(last_value(before, 4002))
+    invariant latest.day == whole_number(last_value(before, 4003))
+    invariant latest.correction == correction_number(last_value(before, 8192))
 
     match each.code {
-      dating.station_code => heading.station = whole_number(each.value)
-      dating.year_code => heading.year = whole_number(each.value)
-      dating.month_code => heading.month = whole_number(each.value)
-      dating.day_code => heading.day = whole_number(each.value)
-      dating.correction_code => heading.correction = correction_number(each.value)
-      dating.rainfall_code => if heading.dated(each.value) is some(reading) {
+      dating.station_code => latest.station = whole_number(each.value)
+      dating.year_code => latest.year = whole_number(each.value)
+      dating.month_code => latest.month = whole_number(each.value)
+      dating.day_code => latest.day = whole_number(each.value)
+      dating.correction_code => latest.correction = correction_number(each.value)
+      dating.rainfall_code => if latest.dated(each.value) is some(reading) {
         readings.push(reading)
-      } else if heading.would_lose(each.value) {
+      } else if latest.would_lose(each.value) {
         left_out += 1
       }
       else => {}

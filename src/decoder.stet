@@ -77,7 +77,7 @@ pub fn read_fields(tables: Tables, codes: [Code], data: [u8], work_limit: Int) -
 
   // Data that's left over usually means that the writer had other tables.
   left_over = reader.remaining()
-  is_padding = left_over < 8 and (reader.unsigned(left_over) catch _ { never }) == 0
-  if not is_padding { fail Problem { fault: :data_left_over } }
+  are_spare_bits = left_over < 8 and (reader.unsigned(left_over) catch _ { never }) == 0
+  if not are_spare_bits { fail Problem { fault: :data_left_over } }
   observations
 }

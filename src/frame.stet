@@ -4,7 +4,7 @@
 //   4 bytes   the size of the whole message
 //   2 bytes   how many codes it has
 //   2 each    the codes
-//   the rest  the fields, highest bit first, padded with zeros to a whole byte
+//   the rest  the fields, highest bit first, and then zeros up to a whole byte
 //   4 bytes   the CRC-32 of every byte before it
 //   4 bytes   "7777"
 

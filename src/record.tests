@@ -20,12 +20,13 @@ fn loose_tables() -> Tables {
     """)
 }
 
-// A field of a bulletin. Rainfall is sent with as many decimals as it has, from 1 to 3.
-data Field { code: Code, text: Str }
+// A field's code, and its value as text. Rainfall is sent with as many decimals as it has, from 1
+// to 3.
+data TextField { code: Code, text: Str }
 
-fn message_of(tables: Tables, fields: [Field]) -> List<u8> {
+fn message_of(tables: Tables, fields: [TextField]) -> List<u8> {
   var codes = List<Code>(), readings = List<Reading>()
-  for Field { code, text } in fields {
+  for TextField { code, text } in fields {
     value = Value.parse(text) else panic("that isn't a value")
     extra = if value is :amount(number) { max(number.scale - 1, 0) } else { 0 }
     codes.extend([207_000 + u32(extra), code])
@@ -40,11 +41,11 @@ fn message_of(tables: Tables, fields: [Field]) -> List<u8> {
 
 data Sent { station: Int, date: (Int, Int, Int), correction: Int, text: Str }
 
-fn last_text(fields: [Field], code: Code) -> Str {
+fn last_text(fields: [TextField], code: Code) -> Str {
   fields.last_where(field => field.code == code)?.text else "missing"
 }
 
-fn plain_dated(before: [Field], text: Str) -> Sent? {
+fn plain_dated(before: [TextField], text: Str) -> Sent? {
   station = try last_text(before, 1001).to_int()
   year = try last_text(before, 4001).to_int()
   month = try last_text(before, 4002).to_int()
@@ -58,11 +59,11 @@ fn plain_dated(before: [Field], text: Str) -> Sent? {
 }
 
 // Whether a reading that can't be dated is reported. Padding would be dated if it were on the 1st.
-fn plain_is_counted(before: [Field], text: Str) -> Bool {
+fn plain_is_counted(before: [TextField], text: Str) -> Bool {
   if text != "missing" { return true }
   if last_text(before, 8192) is "0" | "missing" { return false }
   if last_text(before, 4003) is not "29" | "30" | "31" { return true }
-  plain_dated(before + [Field { code: 4003, text: "1" }], text) is none
+  plain_dated(before + [TextField { code: 4003, text: "1" }], text) is none
 }
 
 fn plain_entries(sent: [Sent]) -> List<Text> {
@@ -87,7 +88,7 @@ fn describe(entry: DailyEntry) -> Text {
 }
 
 // There are few good values, so that readings often meet on one day.
-fn random_field(edit rng: random.Rng, code: Code) -> Field {
+fn random_field(edit rng: random.Rng, code: Code) -> TextField {
   (good, odd) = match code {
     1001 => ("7 10", "-3 7.5 missing")
     4001 => ("2024", "0 1 2000 2100 9999 10000 2024.5 missing")
@@ -98,12 +99,12 @@ fn random_field(edit rng: random.Rng, code: Code) -> Field {
   }
 
   choices = (if rng.below(6) == 0 { odd } else { good }).words().list()
-  Field { code, text: choices[rng.below(choices.size)] }
+  TextField { code, text: choices[rng.below(choices.size)] }
 }
 
-fn random_bulletin(edit rng: random.Rng) -> List<Field> {
+fn random_bulletin(edit rng: random.Rng) -> List<TextField> {
   codes: [Code; 8] = [1001, 4001, 4002, 4003, 8192, 13_011, 13_011, 13_011]
-  var fields = List<Field>()
+  var fields = List<TextField>()
   for code in codes[..4] {
     if rng.below(12) > 0 { fields.push(random_field(edit rng, code)) }
   }
@@ -148,22 +149,22 @@ test "the record agrees with the model, whatever the bulletins' order and howeve
   expect disputes > 50
 }
 
-test "a missing reading is counted as the model says, whatever is wrong with its heading" {
+test "a missing reading is counted as the model says, whatever is wrong with its numbers" {
   tables = loose_tables()
   month = each("2", "4", "12", "13", "trace")
   day = each("0", "28", "29", "30", "31", "32", "missing")
   for station in ["7", "7.5", "missing"] {
     for year in ["2024", "2100", "0", "10000", "missing"] {
       for correction in ["0", "missing", "1", "-1", "0.5"] {
-        heading = [
+        numbers = [
           (1001, station),
           (4001, year),
           (4002, month),
           (4003, day),
           (8192, correction),
-        ].map(((code, text)) => Field { code: u32(code), text })
-        message = message_of(tables, heading + [Field { code: 13_011, text: "missing" }])
-        is_lost = plain_dated(heading, "missing") is none and plain_is_counted(heading, "missing")
+        ].map(((code, text)) => TextField { code: u32(code), text })
+        message = message_of(tables, numbers + [TextField { code: 13_011, text: "missing" }])
+        is_lost = plain_dated(numbers, "missing") is none and plain_is_counted(numbers, "missing")
         var record = DailyRecord()
         expect record.add(tables, message, 1000) == Int(is_lost)
       }

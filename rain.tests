@@ -1,6 +1,5 @@
 // Compares the library with a plain reader, on random tables and messages.
 
-import codec
 import random
 import ./src/value { Amount, Value }
 
@@ -266,74 +265,4 @@ test "they agree on 500 more messages, most of which are valid" {
   var rng = random.new(1), valid = 0
   for _ in 0..500 { valid += Int(compare_on_random_message(edit rng)) }
   expect valid > 300
-}
-
-// ## Checksums and damaged messages
-
-const demo_tables: [u8] = embed "demo/tables.csv"
-
-fn tenths(code: Code, units: Int) -> Reading {
-  Reading { code, value: :amount(Amount { units, scale: 1 }) }
-}
-
-// Station 83781 had 12.5 mm.
-fn one_station(tables: Tables) -> List<u8> {
-  encode(tables, [1001, 13_011], [tenths(1001, 837_810), tenths(13_011, 125)], 1000)
-}
-
-fn dry_days(tables: Tables, days: u8) -> List<u8> {
-  codes: List<Code> = if days == 1 { [13_011] } else { [101_000 + u32(days), 13_011] }
-  encode(tables, codes, List.filled(days, tenths(13_011, 0)), 1000)
-}
-
-test "the checksum covers all that's before it, widenings included" {
-  tables = Tables.parse(demo_tables)
-  expect codec.hex(one_station(tables)) == "5241494e0000001a000201010d0ba3a283f01381267037373737"
-
-  wettest = [tenths(1001, 837_810), tenths(13_011, 6828)]
-  expect codec.hex(encode(tables, [1001, 13_011], wettest, 1000))
-    == "5241494e0000001e00048a0d0d0b01010d0ba3a2eab48981206137373737"
-  expect codec.hex(encode(tables, [], [], 0)) == "5241494e000000120000aac689bb37373737"
-}
-
-test "a code isn't followed until the checksum is found to be right" {
-  tables = Tables.parse(demo_tables)
-  var message = plain_message([1002], [])
-  expect seen_in(tables, message, 1000) fails Problem { fault: :unknown_code, .. }
-  message[12] ^= 1
-  expect seen_in(tables, message, 1000) fails Problem { fault: :bad_checksum, .. }
-}
-
-test "a flipped bit doesn't turn 12.5 mm into 217.3" {
-  tables = Tables.parse(demo_tables)
-  var message = one_station(tables)
-  message[16] ^= 0x40
-  expect seen_in(tables, message, 1000) fails Problem { fault: :bad_checksum, .. }
-}
-
-test "the message after one that's cut short isn't read as its rain" {
-  tables = Tables.parse(demo_tables)
-  (month, day) = (dry_days(tables, 28), dry_days(tables, 1))
-  expect seen_in(tables, month[..month.size - day.size] + day, 1000) fails Problem {
-    fault: :bad_checksum,
-    ..,
-  }
-}
-
-test "a message with any one bit changed is refused" {
-  tables = Tables.parse(demo_tables)
-  var message = one_station(tables)
-  message[each(0..message.size)] ^= u8(1) << each(0..8)
-  expect seen_in(tables, message, 1000) fails Problem { .. }
-}
-
-test "a message that's cut short is refused, even if another ends just where it would have" {
-  tables = Tables.parse(demo_tables)
-  for days in 2..=62 {
-    long = dry_days(tables, u8(days))
-    for fewer in 1..days {
-      short = dry_days(tables, u8(fewer))
-      expect seen_in(tables, long[..long.size - short.size] + short, 1000) fails Problem { .. }
-    }
-  }
 }

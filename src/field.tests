@@ -1,7 +1,7 @@
+import ./samples { amount }
+
 const rainfall = Field { kind: :rainfall, scale: 1, reference: 0, width: 4 }
 const temperature = Field { kind: :measure, scale: 1, reference: -400, width: 10 }
-
-fn amount(units: Int, scale: i8) -> Value { :amount(Amount { units, scale }) }
 
 test "missing rainfall, a trace and zero have different bits" {
   expect rainfall.value_of(0b1111) == :missing and rainfall.stored_for(:missing) is none

@@ -1,4 +1,4 @@
-fn amount(units: Int, scale: i8) -> Value { :amount(Amount { units, scale }) }
+import ./samples { amount }
 
 test "an amount changes scale only if it stays exact" {
   expect Amount { units: 125, scale: 1 }.units_at(3) == 12_500

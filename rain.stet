@@ -10,15 +10,11 @@ import ./src/encoder { Reading, are_same, cells_for, fit_in_frame, write_fields 
 import ./src/format { entries_in }
 import ./src/frame { checksum_shows_change, codes_in, has_marks_and_sizes, is_framed }
 import ./src/problem { Problem }
-import ./src/record
-import ./src/search
 import ./src/tables { Tables }
 
-// Bulletins' rainfall by station and date, with their corrections applied.
-pub type DailyRecord = record.DailyRecord
-
-// A whole message in a file, or damage.
-pub type Stretch = search.Stretch
+// Nothing here uses these two, but C only gets the exports of the modules that this file imports.
+import ./src/record
+import ./src/search
 
 // A message's own codes, and the fields that they expand to, in order.
 pub data Bulletin { codes: List<Code>, observations: List<Observation> }

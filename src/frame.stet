@@ -57,8 +57,8 @@ spec fn code_at(message: [u8], at: Int) -> Code {
   100_000 * u32(first / 64) + 1000 * u32(first % 64) + second
 }
 
-// Returns the size of the message that the bytes begin with, so that a file can hold several. It
-// doesn't look at the checksum, so a caller can go on past a message that's damaged inside.
+// Returns the size of the message that the bytes begin with. It doesn't look at the checksum, so
+// the size may be wrong if the message is damaged. To read a file past damage, use `find_messages`.
 export fn message_size(bytes: [u8]) -> Size fails Problem {
   claim if succeeds { min_size <= result <= bytes.size }
   claim if succeeds { result == big_endian(bytes[4..8]) }

@@ -28,26 +28,24 @@ None.
 These are the ones that neither SPEC.md nor README.md gives.
 
 ### The text of tables and reports
-- A line ends with LF, CR LF or CR, even inside quotes or a comment. Every line needs its ending, even a
-  comment or a line of blanks. Tables and reports may be empty, with or without a byte order mark.
+- A line ends with LF, CR LF or CR, even inside quotes or a comment, and even a comment or a line of blanks
+  needs its ending. An empty file has no lines, with or without a byte order mark, so it's accepted.
 - The first bad line is the one that's named. Whatever else is wrong with it, it's refused first for
-  having no ending, and then for a zero byte, even in a comment.
-- One byte order mark is skipped at the very start, and nowhere else. In the tables, any other is
-  ordinary text inside a name, a unit or a comment, and is refused anywhere else.
-- A number has a decimal point, and never a comma.
+  having no ending, and then for a zero byte.
+- In the tables, a byte order mark that isn't at the very start is ordinary text inside a name, a unit or a
+  comment, and is refused anywhere else.
+- A number never has a comma.
 - A row of the tables that's padded with empty cells is refused, as is a blank between a cell's quotes
   and a comma. Blanks at either end of a row are accepted, even next to a quote.
 - One bad entry makes the whole tables fail, even if no message uses it.
-- Tables of 20 MB, whatever they hold, are read or refused in under 150 MB and about a second. None are
-  refused for their size.
+- Tables are never refused for their size. README.md's limits for 20 MB hold whatever is in them.
 
 ### Messages
 - One bad code or field makes the whole message fail. So does data after the last field, or a last byte
   whose spare bits aren't zero.
 - A repeat has to cover at least one field, and has to end within its own list and any outer repeat.
   Its XX counts a sequence as one code, and includes an inner repeat's codes.
-- A repeat's count is an observation, and the writer needs a reading for it. A count that's all ones
-  is missing, so it's refused.
+- A repeat's count is an observation. One that's all ones is missing, so it's refused.
 - When a count is compared with the bits that are left, those include the last byte's spare bits. A count
   that passes but still can't be met is refused when the data or the steps run out, with the fault for that.
 - A change of precision carries on past the end of a sequence or a repetition, but not into the next
@@ -58,14 +56,12 @@ These are the ones that neither SPEC.md nor README.md gives.
   negative rain in a field of the kind `rainfall`.
 
 ### The batch job
-- The work limit is 1,000,000 steps for each message, unless WORK_LIMIT sets another. There's none for a
-  whole file.
-- `write` stops at the first bad bulletin or line, and doesn't write the bulletin in progress. It then
-  exits with 1.
+- `write` stops at the first bad bulletin or line, and doesn't write the bulletin in progress.
 - Nothing inside a whole message that's skipped is read, not even another message.
 - `show` indents at most 20 repeats, and cuts a name or a unit short after 200 bytes.
 - `stats` adds each 013011 to the last 001001 before it in the same bulletin. With none, or a missing
   one, it goes in the row `missing`. A station that's a trace has the row `trace`.
+- The rows of `stats` are in the order of their stations' numbers, and then come `trace` and `missing`.
 - In `stats`, a station loses its row if it has negative rainfall, or a total that can't be kept exactly
   in thousandths. One finer reading is enough, even if another would make up the difference. A station
   number that isn't a whole number of 64 bits gets no row either, with or without rainfall. Standard
